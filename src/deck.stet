@@ -1,0 +1,74 @@
+// Chooses the colors for a print, and the order in which they're dealt.
+import random
+import ./color { Color }
+
+// How many levels each channel has in a cube of colors.
+pub type Side = Int where 2 <= it <= 256
+pub type Degrees = Int where 0 <= it < 360
+
+pub type Order =
+  | hue      // around the color wheel
+  | shuffle  // at random
+  | light    // from light to dark
+  | dark     // from dark to light
+
+pub data Dealing { order: Order = :hue, first_hue: Degrees = 0, seed: Int = 1 }
+pub data Deck { side: Side, colors: List<Color> }
+pub data TooFewColors { wanted: Int, available: Int }
+
+// Returns `count` different colors from the smallest cube that has enough. `reserved` is never
+// dealt, so that the paper can't repeat a color of the bloom.
+pub fn deal(count: Size, reserved: Color?, dealing: Dealing) -> Deck {
+  side = smallest_side(count, reserved)
+  var colors = cube(side)
+  colors.retain(color => reserved != color)
+
+  // The sort is stable, so the shuffle also decides the order of colors that rank the same.
+  var rng = random.new(dealing.seed)
+  rng.shuffle(edit colors)
+  colors.truncate(count)
+  colors.sort_by_int(color => dealing.rank(color))
+  Deck { side, colors }
+}
+
+// Colors of a lower rank are dealt earlier.
+fn Dealing.rank(self, color: Color) -> Int {
+  match @order {
+    :hue => (color.hue() - @first_hue).floor_mod(360)
+    :shuffle => 0
+    :light => 255 - color.lightness()
+    :dark => color.lightness()
+  }
+}
+
+fn smallest_side(count: Size, reserved: Color?) -> Side {
+  for side in 2..=256 {
+    if colors_available(side, reserved) >= count { return side }
+  }
+
+  fail TooFewColors { wanted: count, available: colors_available(256, reserved) }
+}
+
+fn colors_available(side: Side, reserved: Color?) -> Int {
+  steps = levels(side)
+  is_one_short = reserved is some(color)
+    and steps.has(color.red)
+    and steps.has(color.green)
+    and steps.has(color.blue)
+  side * side * side - Int(is_one_short)
+}
+
+fn cube(side: Side) -> List<Color> {
+  steps = levels(side)
+  var colors = List<Color>()
+  for red in steps {
+    for green in steps {
+      for blue in steps { colors.push(Color { red, green, blue }) }
+    }
+  }
+
+  colors
+}
+
+// Evenly spaced values from 0 to 255.
+fn levels(side: Side) -> List<u8> { List.filled_by(side, step => u8(step * 255 / (side - 1))) }

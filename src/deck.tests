@@ -1,0 +1,57 @@
+import ./color { rgb }
+
+const black = rgb(0, 0, 0)
+
+expect levels(2) == [0, 255]
+expect levels(4) == [0, 85, 170, 255]
+expect levels(256) == List.filled_by(256, n => u8(n))
+
+test "a perfect cube of pixels is dealt the whole cube" {
+  deck = deal(27, none, Dealing { order: each(Order.all) })
+  expect deck.side == 3 and deck.colors.size == 27
+  steps: [u8; 3] = [0, 127, 255]
+  expect deck.colors.has(rgb(each(steps), each(steps), each(steps)))
+}
+
+test "the cube is the smallest that has enough colors besides the paper's" {
+  expect deal(1, none, Dealing {}).side == 2
+  expect deal(28, none, Dealing {}).side == 4
+  expect deal(26, black, Dealing {}).side == 3
+  expect deal(27, black, Dealing {}).side == 4
+  expect deal(27, rgb(0, 0, 1), Dealing {}).side == 3
+}
+
+test "there are only 2^24 colors" {
+  expect smallest_side(1 << 24, none) == 256
+  expect deal((1 << 24) + 1, none, Dealing {}) fails TooFewColors {
+    wanted: 16_777_217,
+    available: 16_777_216,
+  }
+
+  expect deal(1 << 24, black, Dealing {}) fails TooFewColors {
+    wanted: 16_777_216,
+    available: 16_777_215,
+  }
+}
+
+test "a deck has no repeats, and never the paper's color" (count: u8, dealing: Dealing) {
+  colors = deal(count, black, dealing).colors
+  expect colors.size == count and Set.of(colors).size == count and not colors.has(black)
+}
+
+test "colors come in the chosen order" {
+  by_hue = deal(500, none, Dealing { order: :hue, first_hue: 200 }).colors
+  expect by_hue.map(color => (color.hue() + 160) % 360).is_sorted()
+
+  dark_first = deal(500, none, Dealing { order: :dark }).colors
+  expect dark_first.map(color => color.lightness()).is_sorted()
+
+  light_first = deal(500, none, Dealing { order: :light }).colors
+  expect light_first.reversed().map(color => color.lightness()).is_sorted()
+}
+
+test "the seed decides the shuffle" {
+  first = deal(64, none, Dealing { order: :shuffle, seed: 1 })
+  expect first == deal(64, none, Dealing { order: :shuffle, seed: 1 })
+  expect first != deal(64, none, Dealing { order: :shuffle, seed: 2 })
+}
