@@ -1,0 +1,49 @@
+// A rectangle of values, one for each pixel.
+
+// Four times as many pixels as there are colors, which leaves room for a shape and its walls.
+pub const max_pixels = 1 << 26
+
+pub type Length = Int where 1 <= it <= max_pixels
+pub data Dimensions { width: Length, height: Length } where width * height <= max_pixels
+
+// The top left pixel is 0,0.
+pub data Point { x: i32, y: i32 }
+
+pub fn point(x: Int, y: Int) -> Point { Point { x: i32(x), y: i32(y) } }
+
+pub fn Dimensions.contains(self, at: Point) -> Bool { 0 <= at.x < @width and 0 <= at.y < @height }
+
+// Calls `visit` on every pixel, in reading order.
+pub fn Dimensions.each_point(self, visit: fn(Point)) {
+  for y in 0..@height {
+    for x in 0..@width { visit(point(x, y)) }
+  }
+}
+
+// `cells` is in reading order.
+pub type Grid<T> { pub readonly size: Dimensions, pub readonly cells: List<T> }
+
+pub fn filled<T: Plain>(size: Dimensions, value: T) -> Grid<T> {
+  Grid { size, cells: List.filled(size.width * size.height, value) }
+}
+
+// Returns none for a point that's off the grid.
+pub fn Grid.get<T: Plain>(self, at: Point) -> T? {
+  if @size.contains(at) { @cells[@size.position(at)] } else { none }
+}
+
+pub fn Grid.set<T: Plain>(edit self, at: Point, value: T) {
+  require @size.contains(at)
+
+  @cells[@size.position(at)] = value
+}
+
+fn Dimensions.position(self, at: Point) -> Int { Int(at.y) * @width + at.x }
+
+test "a grid doesn't wrap around its sides" {
+  var numbers = filled(Dimensions { width: 3, height: 2 }, 0)
+  numbers.set(point(0, 1), 7)
+  expect numbers.cells == [0, 0, 0, 7, 0, 0]
+  expect numbers.get(point(0, 1)) == 7
+  expect numbers.get(each(point(3, 0), point(-1, 1), point(0, 2), point(0, -1))) is none
+}
