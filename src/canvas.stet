@@ -6,6 +6,20 @@ pub type Shape = rectangle | oval | ring | diamond
 // A line through each of its corners in turn. It may run off the canvas.
 pub data Wall { corners: List<Point> } where corners.size >= 2
 
+pub Wall is Shown {
+  fn text(self) -> Text { @corners.map(corner => "{corner}").join(":") }
+}
+
+pub Wall is FromText {
+  misfit = "must be two or more points, like 0,100:300,100:300,250"
+
+  fn read(text: Str) -> Wall? {
+    var corners = List<Point>()
+    for corner in text.split(':') { corners.push(try Point.read(corner)) }
+    if corners.size >= 2 { Wall { corners } } else { none }
+  }
+}
+
 pub type Canvas { pub readonly open: Grid<Bool> }
 
 pub fn Canvas.new(size: Dimensions, shape: Shape) -> Canvas {

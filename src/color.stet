@@ -1,6 +1,20 @@
 // Colors, and how far apart they are.
+import colors
 
 pub data Color { red: u8, green: u8, blue: u8 }
+
+pub Color is Shown {
+  fn text(self) -> Text { "#{@red.hex(2)}{@green.hex(2)}{@blue.hex(2)}" }
+}
+
+pub Color is FromText {
+  misfit = "must be an opaque color, like ivory or #fffff0"
+
+  fn read(text: Str) -> Color? {
+    parsed = try colors.parse(text)
+    if parsed.alpha() == 255 { rgb(parsed.red(), parsed.green(), parsed.blue()) } else { none }
+  }
+}
 
 // The square of a distance in the RGB cube. Squares compare as distances do, and are exact.
 pub type Mismatch = Int where 0 <= it <= 3 * 255 * 255

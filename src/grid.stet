@@ -9,6 +9,34 @@ pub data Dimensions { width: Length, height: Length } where width * height <= ma
 // The top left pixel is 0,0.
 pub data Point { x: i32, y: i32 }
 
+pub Dimensions is Shown {
+  fn text(self) -> Text { "{@width}x{@height}" }
+}
+
+pub Point is Shown {
+  fn text(self) -> Text { "{@x},{@y}" }
+}
+
+pub Dimensions is FromText {
+  misfit = "must be like 640x480, with at most 67,108,864 pixels in all"
+
+  fn read(text: Str) -> Dimensions? {
+    (across, down) = text.cut('x')
+    width = try Length.of(try across.to_int())
+    height = try Length.of(try (try down).to_int())
+    if width * height <= max_pixels { Dimensions { width, height } } else { none }
+  }
+}
+
+pub Point is FromText {
+  misfit = "must be a point, like 20,300"
+
+  fn read(text: Str) -> Point? {
+    (x, y) = text.cut(',')
+    Point { x: try i32.of(try x.to_int()), y: try i32.of(try (try y).to_int()) }
+  }
+}
+
 pub fn point(x: Int, y: Int) -> Point { Point { x: i32(x), y: i32(y) } }
 
 pub fn Dimensions.contains(self, at: Point) -> Bool { 0 <= at.x < @width and 0 <= at.y < @height }

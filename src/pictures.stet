@@ -1,0 +1,18 @@
+// Draws what grew.
+import ./color { Color }
+import ./grid { Dimensions, Grid }
+import ./growth { Placement }
+
+// Paints the placements on `paper`, which shows wherever there's none.
+pub fn painting(size: Dimensions, paper: Color, placements: [Placement]) -> Grid<Color> {
+  var picture = grid.filled(size, paper)
+  for placed in placements { picture.set(placed.at, placed.color) }
+  picture
+}
+
+// Encodes a picture as a binary PPM file.
+pub fn ppm(picture: Grid<Color>) -> List<u8> {
+  var bytes = concat(["P6\n{picture.size.width} {picture.size.height}\n255\n"])
+  for color in picture.cells { bytes.extend([color.red, color.green, color.blue]) }
+  bytes
+}

@@ -1,0 +1,32 @@
+// What the command tells the artist.
+import ./deck { Deck, TooFewColors }
+import ./plan { Refusal }
+
+pub fn dealt(deck: Deck) -> Text {
+  cube = "{deck.side}x{deck.side}x{deck.side} cube"
+  in_cube = deck.side.pow(3)
+  if deck.colors.size == in_cube {
+    return "Placed all {in_cube.with_commas()} colors of a {cube}."
+  }
+
+  "Placed {deck.colors.size.with_commas()} of the {in_cube.with_commas()} colors of a {cube}."
+}
+
+// Returns a line for each thing that's wrong.
+pub fn refusal(reason: Refusal) -> List<Text> {
+  match reason {
+    :nothing_open => ["the walls leave no pixel open"]
+    :start_off_canvas(at) => ["the starting point {at} is off the canvas"]
+    :start_not_open(at) => ["the starting point {at} is on a wall or outside the shape"]
+    :start_repeated(at) => ["the starting point {at} is given twice"]
+    :walled_off(areas) => areas.map(area => {
+      pixels = area.pixels.with_noun("pixel", "pixels")
+      "a walled-off area of {pixels} has no starting point, such as --start {area.first}"
+    })
+  }
+}
+
+pub fn shortage(problem: TooFewColors) -> Text {
+  (wanted, available) = (problem.wanted.with_commas(), problem.available.with_commas())
+  "{wanted} pixels are open, but there are only {available} colors to deal"
+}
