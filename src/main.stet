@@ -4,7 +4,7 @@ import io
 import ./canvas { Canvas, Shape, Wall }
 import ./color { Color, rgb }
 import ./deck { Dealing, Degrees, Order, TooFewColors }
-import ./grid { Dimensions, Length, Point }
+import ./grid { Dimensions, Grid, Length, Point }
 import ./growth
 import ./pictures
 import ./plan { Plan, Refusal }
@@ -22,6 +22,7 @@ data Options {
   first_hue: Degrees = 0,  // where --order hue begins: 0 is red, 120 green and 240 blue
   seed: Int = 1,  // another seed gives another print
   paper: Color = rgb(0, 0, 0),  // the color of walls, and around the shape
+  stages: Size = 3,  // how many pictures of the unfinished bloom to save
 }
 
 Options is cli.Cli {
@@ -49,12 +50,24 @@ fn run(options: Options) {
   io.make_folders(folder)
 
   placements = growth.grow(plan, dealt.colors)
-  io.save(
-    "{folder}/bloom.ppm",
-    pictures.ppm(pictures.painting(options.size, options.paper, placements)),
-  )
+  save("{folder}/bloom.ppm", pictures.painting(options.size, options.paper, placements))
+  for number in 1..=options.stages {
+    so_far = pictures.stage(placements, number, options.stages)
+    save(
+      "{folder}/{stage_name(number, options.stages)}",
+      pictures.painting(options.size, options.paper, so_far),
+    )
+  }
+
   Console.print(report.dealt(dealt))
 }
+
+// The names sort in order, and the count keeps them apart from an earlier run's with more stages.
+fn stage_name(number: Int, count: Int) -> Text {
+  "stage-{number.zero_pad("{count}".size)}-of-{count}.ppm"
+}
+
+fn save(path: Path, picture: Grid<Color>) { io.save(path, pictures.ppm(picture)) }
 
 fn refuse(reasons: [Text]) -> u8 {
   for reason in reasons { io.print_error("bloom: {reason}") }

@@ -61,6 +61,29 @@ test "the same command gives the same print, and another seed another" with scen
   })
 }
 
+test "the stages are evenly spaced, and each is a part of the next" with scenarios {
+  with_tool(() => {
+    expect run_command("out --size 8x8 --paper #123456").exit_code == 0
+    paper = rgb(0x12, 0x34, 0x56)
+    names = ["stage-1-of-3", "stage-2-of-3", "stage-3-of-3", "bloom"]
+    stages = names.map(name => saved_colors("out/{name}.ppm", 8, 8))
+    expect stages.map(stage => stage.count(color => color != paper)) == [16, 32, 48, 64]
+    for number in 0..3 {
+      for at, color in stages[number] { expect color == paper or color == stages[number + 1][at] }
+    }
+  })
+}
+
+test "there may be no stages, or more than there are pixels" with scenarios {
+  with_tool(() => {
+    expect run_command("none --size 2x2 --stages 0").exit_code == 0
+    expect read_file_bytes("none/stage-1-of-0.ppm") is none
+    expect run_command("many --size 1x1 --stages 10 --paper teal").exit_code == 0
+    expect saved_colors("many/stage-01-of-10.ppm", 1, 1) == [rgb(0, 128, 128)]
+    expect saved_colors("many/stage-10-of-10.ppm", 1, 1) == [rgb(0, 128, 128)]
+  })
+}
+
 test "a canvas that can't be filled is refused, and nothing is saved" with scenarios {
   with_tool(() => {
     expect run_command("out --size 9x9 --wall 2,0:2,8 --wall 7,8:8,7 --wall-width 1")
@@ -95,6 +118,7 @@ test "a bad option is named, and exits with 2" with scenarios {
       ("--first-hue", "360"),
       ("--paper", "transparent"),
       ("--shape", "star"),
+      ("--stages", "-1"),
     ] {
       result = run_command("out {option} {value}")
       expect result.exit_code == 2 and result.stderr.contains(option)

@@ -10,6 +10,14 @@ pub fn painting(size: Dimensions, paper: Color, placements: [Placement]) -> Grid
   picture
 }
 
+// The placements that had been made by stage `number` of `count`. The stages are evenly spaced
+// between the empty canvas and the finished bloom.
+pub fn stage(placements: [Placement], number: Size, count: Size) -> [Placement] {
+  require number <= count
+
+  placements[..placements.size.mul_div(number, count + 1, :floor) else never]
+}
+
 // Encodes a picture as a binary PPM file.
 pub fn ppm(picture: Grid<Color>) -> List<u8> {
   var bytes = concat(["P6\n{picture.size.width} {picture.size.height}\n255\n"])
