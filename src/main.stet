@@ -3,12 +3,15 @@ import cli
 import io
 import ./canvas { Canvas, Shape, Wall }
 import ./color { Color, rgb }
+import ./compromises
 import ./deck { Dealing, Degrees, Order, TooFewColors }
 import ./grid { Dimensions, Grid, Length, Point }
 import ./growth
 import ./pictures
 import ./plan { Plan, Refusal }
 import ./report
+
+const compromises_listed = 5
 
 // Grows a print in which no two pixels share a color, and saves it in FOLDER.
 data Options {
@@ -59,7 +62,11 @@ fn run(options: Options) {
     )
   }
 
+  worst = compromises.worst(placements, compromises_listed)
+  save("{folder}/compromises.ppm", compromises.map(options.size, placements, worst))
+
   Console.print(report.dealt(dealt))
+  for line in report.worst(worst) { Console.print(line) }
 }
 
 // The names sort in order, and the count keeps them apart from an earlier run's with more stages.

@@ -84,6 +84,24 @@ test "there may be no stages, or more than there are pixels" with scenarios {
   })
 }
 
+// The corners of the cube fill a strip from the left: white, yellow, cyan, green, magenta, red,
+// blue and black.
+test "the worst compromises are listed and mapped" with scenarios {
+  with_tool(() => {
+    expect run_command("out --size 8x1 --start 0,0 --order light").stdout.lines() == [
+      "Placed all 8 colors of a 2x2x2 cube.",
+      "The worst compromises, ringed in compromises.ppm:",
+      "  #ff00ff at 4,0 was 441.7 from its neighbors' average",
+      "  #00ffff at 2,0 was 360.6 from its neighbors' average",
+      "  #0000ff at 6,0 was 360.6 from its neighbors' average",
+      "  #ffff00 at 1,0 was 255.0 from its neighbors' average",
+      "  #00ff00 at 3,0 was 255.0 from its neighbors' average",
+    ]
+
+    expect saved_colors("out/compromises.ppm", 8, 1).find(rgb(255, 255, 255)) == 4
+  })
+}
+
 test "a canvas that can't be filled is refused, and nothing is saved" with scenarios {
   with_tool(() => {
     expect run_command("out --size 9x9 --wall 2,0:2,8 --wall 7,8:8,7 --wall-width 1")

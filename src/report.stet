@@ -1,5 +1,7 @@
 // What the command tells the artist.
+import ./compromises
 import ./deck { Deck, TooFewColors }
+import ./growth { Placement }
 import ./plan { Refusal }
 
 pub fn dealt(deck: Deck) -> Text {
@@ -10,6 +12,18 @@ pub fn dealt(deck: Deck) -> Text {
   }
 
   "Placed {deck.colors.size.with_commas()} of the {in_cube.with_commas()} colors of a {cube}."
+}
+
+pub fn worst(placements: [Placement]) -> List<Text> {
+  if placements.is_empty() { return [] }
+
+  var lines: List<Text> = ["The worst compromises, ringed in compromises.ppm:"]
+  for placed in placements {
+    distance = compromises.distance(placed.mismatch).to_fixed(1)
+    lines.push("  {placed.color} at {placed.at} was {distance} from its neighbors' average")
+  }
+
+  lines
 }
 
 // Returns a line for each thing that's wrong.
