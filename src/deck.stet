@@ -19,9 +19,15 @@ pub data TooFewColors { wanted: Int, available: Int }
 // Returns `count` different colors from the smallest cube that has enough. `reserved` is never
 // dealt, so that the paper can't repeat a color of the bloom.
 pub fn deal(count: Size, reserved: Color?, dealing: Dealing) -> Deck {
+  claim if succeeds { result.colors.size == count }
+  claim if succeeds { result.colors.all_distinct(color => color) }
+  claim if succeeds {
+    every color in result.colors { reserved != color }
+  }
+
   side = smallest_side(count, reserved)
   var colors = cube(side)
-  colors.retain(color => reserved != color)
+  if reserved is some(paper) and colors.find(paper) is some(at) { colors.swap_remove(at) }
 
   // The sort is stable, so the shuffle also decides the order of colors that rank the same.
   var rng = random.new(dealing.seed)
@@ -50,20 +56,44 @@ fn smallest_side(count: Size, reserved: Color?) -> Side {
 }
 
 fn colors_available(side: Side, reserved: Color?) -> Int {
-  steps = levels(side)
-  is_one_short = reserved is some(color)
-    and steps.has(color.red)
-    and steps.has(color.green)
-    and steps.has(color.blue)
+  is_one_short = reserved is some(paper) and is_on_levels(paper, levels(side))
   side * side * side - Int(is_one_short)
 }
 
+fn is_on_levels(color: Color, steps: [u8]) -> Bool {
+  steps.has(color.red) and steps.has(color.green) and steps.has(color.blue)
+}
+
 fn cube(side: Side) -> List<Color> {
+  claim result.size == side * side * side
+  claim result.all_distinct(color => color)
+  claim every color in result { is_on_levels(color, levels(side)) }
+
   steps = levels(side)
   var colors = List<Color>()
-  for red in steps {
-    for green in steps {
-      for blue in steps { colors.push(Color { red, green, blue }) }
+  for r, red in steps {
+    invariant colors.size == r * side * side and colors.all_distinct(color => color)
+    invariant every color in colors { is_on_levels(color, steps) and steps[..r].has(color.red) }
+
+    for g, green in steps {
+      invariant colors.size == (r * side + g) * side and colors.all_distinct(color => color)
+      invariant every color in colors {
+        is_on_levels(color, steps)
+          and (steps[..r].has(color.red) or (color.red == red and steps[..g].has(color.green)))
+      }
+
+      for b, blue in steps {
+        invariant colors.size == (r * side + g) * side + b and colors.all_distinct(color => color)
+        invariant every color in colors {
+          is_on_levels(color, steps)
+            and (steps[..r].has(color.red)
+              or (color.red == red
+                and (steps[..g].has(color.green)
+                  or (color.green == green and steps[..b].has(color.blue)))))
+        }
+
+        colors.push(Color { red, green, blue })
+      }
     }
   }
 
@@ -71,4 +101,8 @@ fn cube(side: Side) -> List<Color> {
 }
 
 // Evenly spaced values from 0 to 255.
-fn levels(side: Side) -> List<u8> { List.filled_by(side, step => u8(step * 255 / (side - 1))) }
+fn levels(side: Side) -> List<u8> {
+  claim result.size == side and result.all_distinct(level => level)
+
+  List.filled_by(side, step => u8(step * 255 / (side - 1)))
+}
