@@ -20,12 +20,12 @@ pub Color is FromText {
 pub type Mismatch = Int where 0 <= it <= 3 * 255 * 255
 
 pub fn Color.mismatch(self, other: Color) -> Mismatch {
-  square(Int(@red) - other.red)
-    + square(Int(@green) - other.green)
-    + square(Int(@blue) - other.blue)
+  squared_difference(@red, other.red)
+    + squared_difference(@green, other.green)
+    + squared_difference(@blue, other.blue)
 }
 
-fn square(n: Int) -> Int { n * n }
+pub fn squared_difference(a: u8, b: u8) -> Int { (Int(a) - b) * (Int(a) - b) }
 
 // The place on the color wheel, in whole degrees from red. A gray counts as red.
 pub fn Color.hue(self) -> Int {

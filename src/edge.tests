@@ -9,8 +9,8 @@ fn random_color(edit rng: random.Rng, levels: Int) -> Color {
 
 fn best_by_looking_at_all(spots: [Spot], color: Color) -> Match? {
   spots
-    .map(spot => Match { at: spot.at, mismatch: spot.blend.mismatch(color) })
-    .min_by(found => (found.mismatch, tie_rank(found.at)))
+    .map(spot => Match { spot, mismatch: spot.blend.mismatch(color) })
+    .min_by(found => (found.mismatch, tie_rank(found.spot.at)))
 }
 
 expect Edge().best_match(rgb(1, 2, 3)) is none
@@ -41,5 +41,5 @@ test "a tie goes to the same pixel whichever joined the edge first" {
   lighter = Spot { at: point(2, 7), blend: rgb(110, 110, 110) }
   var edge = Edge()
   for spot in each([darker, lighter], [lighter, darker]) { edge.add(spot) }
-  expect edge.best_match(rgb(100, 100, 100)) == Match { at: point(2, 7), mismatch: 300 }
+  expect edge.best_match(rgb(100, 100, 100)) == Match { spot: lighter, mismatch: 300 }
 }

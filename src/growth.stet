@@ -16,14 +16,16 @@ pub fn grow(plan: Plan, colors: [Color]) -> List<Placement> {
   var bloom = Bloom { cells: grid.filled(plan.canvas.open.size, Cell.untouched), edge: Edge() }
   var placements = List<Placement>()
   for turn, color in colors {
-    chosen = if plan.starts.get(turn) is some(start) {
-      Match { at: start, mismatch: 0 }
+    placed = if plan.starts.get(turn) is some(start) {
+      Placement { at: start, color, mismatch: 0 }
     } else {
-      bloom.edge.best_match(color) else panic("a plan's starting points reach every open pixel")
+      best =
+        bloom.edge.best_match(color) else panic("a plan's starting points reach every open pixel")
+      Placement { at: best.spot.at, color, mismatch: best.mismatch }
     }
 
-    bloom.paint(plan.canvas, chosen.at, color)
-    placements.push(Placement { at: chosen.at, color, mismatch: chosen.mismatch })
+    bloom.paint(plan.canvas, placed.at, color)
+    placements.push(placed)
   }
 
   placements

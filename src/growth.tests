@@ -27,23 +27,26 @@ fn model(canvas: Canvas, starts: [Point], colors: [Color]) -> List<Placement> {
   var painted = Map<Point, Color>()
   for turn, color in colors {
     best = if turn < starts.size {
-      Match { at: starts[turn], mismatch: 0 }
+      Placement { at: starts[turn], color, mismatch: 0 }
     } else {
-      matches = open.keys().filter_map(at => model_match(open, painted, at, color))
-      least = matches.map(found => found.mismatch).min() else panic("the edge is empty")
-      tied = matches.filter(found => found.mismatch == least)
-      tied.first_where(found => tied.all(other => other == found or found.beats(other)))
-        else panic("no winner")
+      choices = open.keys().filter_map(at => model_choice(open, painted, at, color))
+      choices.min_by(choice => (choice.mismatch, edge.tie_rank(choice.at)))
+        else panic("the edge is empty")
     }
 
     painted[best.at] = color
-    placements.push(Placement { at: best.at, color, mismatch: best.mismatch })
+    placements.push(best)
   }
 
   placements
 }
 
-fn model_match(open: Set<Point>, painted: Map<Point, Color>, at: Point, color: Color) -> Match? {
+fn model_choice(
+  open: Set<Point>,
+  painted: Map<Point, Color>,
+  at: Point,
+  color: Color,
+) -> Placement? {
   if painted.has(at) { return none }
 
   var around = List<Color>()
@@ -59,7 +62,7 @@ fn model_match(open: Set<Point>, painted: Map<Point, Color>, at: Point, color: C
   mismatch = model_miss(around.map(other => other.red), color.red)
     + model_miss(around.map(other => other.green), color.green)
     + model_miss(around.map(other => other.blue), color.blue)
-  Match { at, mismatch }
+  Placement { at, color, mismatch }
 }
 
 fn model_miss(levels: [u8], level: u8) -> Int {
