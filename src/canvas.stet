@@ -21,6 +21,9 @@ pub Wall is FromText {
 }
 
 pub type Canvas { pub readonly open: Grid<Bool> }
+  claim every at: Point {
+    if @open.get(at) { @open.size.contains(at) }
+  }
 
 pub fn Canvas.new(size: Dimensions, shape: Shape) -> Canvas {
   var open = grid.filled(size, false)
@@ -84,7 +87,7 @@ fn is_near_segment(offset: (F64, F64), run: (F64, F64), radius: F64) -> Bool {
   across * across <= radius * radius * length_squared
 }
 
-pub fn Canvas.is_open(self, at: Point) -> Bool { @open.get(at) == true }
+pub fn Canvas.is_open(self, at: Point) -> Bool { @open.get(at) }
 pub fn Canvas.open_count(self) -> Size { @open.cells.count(is_open => is_open) }
 
 pub data Step { x: i8, y: i8 }
@@ -101,9 +104,11 @@ pub const steps = [
   Step { x: 1, y: 1 },
 ]
 
-// Returns the open pixel that's one step from the open pixel `at`. A diagonal step needs an open
-// pixel on at least one side of it, or the bloom would leak through a thin, slanted wall.
+// Returns the open pixel that's one step from `at`, if that is open too. A diagonal step needs an
+// open pixel on at least one side of it, or the bloom would leak through a thin, slanted wall.
 pub fn Canvas.neighbor(self, at: Point, step: Step) -> Point? {
+  if not @is_open(at) { return none }
+
   next = Point { x: at.x + step.x, y: at.y + step.y }
   is_passable = @is_open(Point { x: next.x, y: at.y }) or @is_open(Point { x: at.x, y: next.y })
   if is_passable and @is_open(next) { next } else { none }

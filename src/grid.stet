@@ -49,19 +49,27 @@ pub fn Dimensions.each_point(self, visit: fn(Point)) {
 }
 
 // `cells` is in reading order.
-pub type Grid<T> { pub readonly size: Dimensions, pub readonly cells: List<T> }
+pub type Grid<T> { pub readonly size: Dimensions, pub readonly cells: List<T>, blank: T }
+  claim @cells.size == @size.width * @size.height
 
-pub fn filled<T: Plain>(size: Dimensions, value: T) -> Grid<T> {
-  Grid { size, cells: List.filled(size.width * size.height, value) }
+// Every point starts as `blank`, and those that are off the grid stay so.
+pub fn filled<T: Plain>(size: Dimensions, blank: T) -> Grid<T> {
+  claim result.size == size
+  claim every at: Point { identical(result.get(at), blank) }
+
+  Grid { size, cells: List.filled(size.width * size.height, blank), blank }
 }
 
-// Returns none for a point that's off the grid.
-pub fn Grid.get<T: Plain>(self, at: Point) -> T? {
-  if @size.contains(at) { @cells[@size.position(at)] } else { none }
+pub fn Grid.get<T: Plain>(self, at: Point) -> T {
+  if @size.contains(at) { @cells[@size.position(at)] } else { @blank }
 }
 
 pub fn Grid.set<T: Plain>(edit self, at: Point, value: T) {
   require @size.contains(at)
+  claim @size == old @size
+  claim every other: Point {
+    identical(@get(other), if other == at { value } else { (old self).get(other) })
+  }
 
   @cells[@size.position(at)] = value
 }
@@ -73,5 +81,5 @@ test "a grid doesn't wrap around its sides" {
   numbers.set(point(0, 1), 7)
   expect numbers.cells == [0, 0, 0, 7, 0, 0]
   expect numbers.get(point(0, 1)) == 7
-  expect numbers.get(each(point(3, 0), point(-1, 1), point(0, 2), point(0, -1))) is none
+  expect numbers.get(each(point(3, 0), point(-1, 1), point(0, 2), point(0, -1))) == 0
 }

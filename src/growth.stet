@@ -1,9 +1,14 @@
 // Grows a bloom, one color at a time.
-import ./canvas { Canvas, steps }
+part proofs/growth
+
+import ./canvas { Canvas, Step, steps }
 import ./color { Color, Mismatch }
-import ./edge { Edge, Match, Spot }
-import ./grid { Grid, Point }
+import ./edge { Edge, Spot }
+import ./grid { Dimensions, Grid, Point }
 import ./plan { Plan }
+import ./rules {
+  color_at, color_beside, colors_around, is_average, is_best, is_on_edge, is_right_for,
+}
 
 // Where a color went, and how far it was from its neighbors then. That's 0 at a starting point.
 pub data Placement { at: Point, color: Color, mismatch: Mismatch }
@@ -12,51 +17,126 @@ pub data Placement { at: Point, color: Color, mismatch: Mismatch }
 // starting points.
 pub fn grow(plan: Plan, colors: [Color]) -> List<Placement> {
   require colors.size == plan.canvas.open_count()
+  claim result.size == colors.size
+  claim every turn, placed in result { is_right_for(plan, colors[turn], result[..turn], placed) }
 
-  var bloom = Bloom { cells: grid.filled(plan.canvas.open.size, Cell.untouched), edge: Edge() }
-  var placements = List<Placement>()
+  var bloom = Bloom(plan.canvas)
   for turn, color in colors {
+    invariant bloom.canvas == plan.canvas and bloom.placements.size == turn
+    invariant every past, placed in bloom.placements {
+      is_right_for(plan, colors[past], bloom.placements[..past], placed)
+    }
+
     placed = if plan.starts.get(turn) is some(start) {
       Placement { at: start, color, mismatch: 0 }
     } else {
-      best =
-        bloom.edge.best_match(color) else panic("a plan's starting points reach every open pixel")
-      Placement { at: best.spot.at, color, mismatch: best.mismatch }
+      bloom.best_place(color)
     }
 
-    bloom.paint(plan.canvas, placed.at, color)
-    placements.push(placed)
+    bloom.paint(placed)
   }
 
-  placements
+  take bloom.placements
 }
 
-// A pixel on the edge keeps its blend, which is needed to find it in the index again.
-type Cell = untouched | on_edge(Color) | painted(Color)
-type Bloom { cells: Grid<Cell>, edge: Edge }
+type Bloom {
+  canvas: Canvas,
+  placements: List<Placement>,
+  painted: Grid<Color?>,
+  frontier: Frontier,
+}
+  claim @painted.size == @canvas.open.size and @frontier.blends.size == @canvas.open.size
+  claim every at: Point { @painted.get(at) == color_at(@placements, at) }
+  claim every spot: Spot {
+    @frontier.edge.holds(spot) == is_on_edge(@canvas, @placements, spot)
+  }
 
-fn Bloom.paint(edit self, canvas: Canvas, at: Point, color: Color) {
-  @set(at, :painted(color))
-  for step in steps {
-    next = canvas.neighbor(at, step) else continue
-    if @cells.get(next) is some(:painted(_)) { continue }
-    blend = blend_around(@cells, canvas, next) else panic("a pixel is its neighbor's neighbor")
-    @set(next, :on_edge(blend))
+fn Bloom.new(take canvas: Canvas) -> Bloom {
+  size = canvas.open.size
+  Bloom {
+    canvas,
+    placements: [],
+    painted: grid.filled<Color?>(size, none),
+    frontier: Frontier(size),
   }
 }
 
-// Changes a cell, and keeps the index in step with it.
-fn Bloom.set(edit self, at: Point, cell: Cell) {
-  if @cells.get(at) is some(:on_edge(blend)) { @edge.remove(Spot { at, blend }) }
-  if cell is :on_edge(blend) { @edge.add(Spot { at, blend }) }
-  @cells.set(at, cell)
+fn Bloom.best_place(self, color: Color) -> Placement {
+  claim result.color == color and is_best(@canvas, @placements, result)
+
+  best =
+    @frontier.edge.best_match(color) else panic("a plan's starting points reach every open pixel")
+  Placement { at: best.spot.at, color, mismatch: best.mismatch }
+}
+
+fn Bloom.paint(edit self, placed: Placement) {
+  require @canvas.is_open(placed.at), @painted.get(placed.at) is none
+  claim @canvas == old @canvas and @placements == old @placements + [placed]
+
+  spec earlier = @placements
+  @placements.push(placed)
+  @painted.set(placed.at, placed.color)
+  @frontier.set(placed.at, none)
+  prove every at: Point { @painted.get(at) == color_at(@placements, at) }
+  for done, step in steps {
+    invariant @frontier.blends.size == @canvas.open.size
+    invariant every spot: Spot {
+      is_fresh = spot.at == placed.at or is_reached(@canvas, placed.at, done, spot.at)
+      @frontier.edge.holds(spot)
+        == if is_fresh {
+          is_on_edge(@canvas, @placements, spot)
+        } else {
+          is_on_edge(@canvas, earlier, spot)
+        }
+    }
+
+    if @canvas.neighbor(placed.at, step) is some(next) and @painted.get(next) is none {
+      proof grid_agrees(@painted, @canvas, @placements, next)
+      @frontier.set(next, blend_around(@painted, @canvas, next))
+    }
+  }
+
+  prove every spot: Spot {
+    @frontier.edge.holds(spot) == is_on_edge(@canvas, @placements, spot)
+  } by {
+    only_neighbors_change(@canvas, earlier, placed, spot.at)
+  }
+}
+
+// The edge by color, and by pixel. A pixel's blend is needed to find it in the index again.
+type Frontier { edge: Edge, blends: Grid<Color?> }
+  claim every spot: Spot { @edge.holds(spot) == (@blends.get(spot.at) == spot.blend) }
+
+fn Frontier.new(size: Dimensions) -> Frontier {
+  Frontier { edge: Edge(), blends: grid.filled<Color?>(size, none) }
+}
+
+// A blend of none takes the pixel off the edge.
+fn Frontier.set(edit self, at: Point, blend: Color?) {
+  claim @blends.size == old @blends.size
+  claim every spot: Spot {
+    @edge.holds(spot) == if spot.at == at { blend == spot.blend } else { (old @edge).holds(spot) }
+  }
+
+  if @blends.get(at) is some(stale) { @edge.remove(Spot { at, blend: stale }) }
+  if blend is some(fresh) { @edge.add(Spot { at, blend: fresh }) }
+  @blends.set(at, blend)
 }
 
 // The average of a pixel's painted neighbors, to the nearest color, or none if it has none.
-fn blend_around(cells: Grid<Cell>, canvas: Canvas, at: Point) -> Color? {
+fn blend_around(painted: Grid<Color?>, canvas: Canvas, at: Point) -> Color? {
+  claim every blend: Color {
+    (result == blend) == is_average(blend, painted_around(painted, canvas, at, steps))
+  }
+
   var red = 0, green = 0, blue = 0, count = 0
-  for step in steps {
-    if canvas.neighbor(at, step) is some(next) and cells.get(next) is some(:painted(color)) {
+  for done, step in steps {
+    invariant count == painted_around(painted, canvas, at, steps[..done]).size
+    invariant red == painted_around(painted, canvas, at, steps[..done]).sum(color => color.red)
+    invariant green == painted_around(painted, canvas, at, steps[..done]).sum(color => color.green)
+    invariant blue == painted_around(painted, canvas, at, steps[..done]).sum(color => color.blue)
+
+    if canvas.neighbor(at, step) is some(next) and painted.get(next) is some(color) {
       red += color.red
       green += color.green
       blue += color.blue

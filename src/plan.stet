@@ -62,7 +62,7 @@ fn walled_off_areas(canvas: Canvas, starts: [Point]) -> List<Area> {
 
 // Clears every pixel of `unreached` that's joined to `from`, and returns how many there were.
 fn flood(canvas: Canvas, from: Point, edit unreached: Grid<Bool>) -> Int {
-  if unreached.get(from) != true { return 0 }
+  if not unreached.get(from) { return 0 }
 
   var waiting = Deque<Point>(), count = 0
   unreached.set(from, false)
@@ -70,7 +70,7 @@ fn flood(canvas: Canvas, from: Point, edit unreached: Grid<Bool>) -> Int {
   while waiting.pop_front() is some(at) {
     count += 1
     for step in steps {
-      if canvas.neighbor(at, step) is some(next) and unreached.get(next) == true {
+      if canvas.neighbor(at, step) is some(next) and unreached.get(next) {
         unreached.set(next, false)
         waiting.push_back(next)
       }

@@ -1,0 +1,72 @@
+// What it means for a color to be well placed. This is the slow, plain wording that the proofs hold
+// the growth to, so nothing here knows of the index or runs in the program.
+import ./canvas { Canvas, Step, steps }
+import ./color { Color }
+import ./edge { Spot }
+import ./grid { Point }
+import ./growth { Placement }
+import ./plan { Plan }
+
+pub spec fn color_at(placements: [Placement], at: Point) -> Color? {
+  last = placements.last() else return none
+  if last.at == at { last.color } else { color_at(placements[..placements.size - 1], at) }
+}
+
+pub spec fn color_beside(canvas: Canvas, placements: [Placement], at: Point, step: Step) -> Color? {
+  color_at(placements, try canvas.neighbor(at, step))
+}
+
+pub spec fn colors_around(canvas: Canvas, placements: [Placement], at: Point) -> [Color] {
+  steps.filter_map(step => color_beside(canvas, placements, at, step))
+}
+
+// Whether `spot` is an empty, open pixel with a painted neighbor, and has their average color.
+pub spec fn is_on_edge(canvas: Canvas, placements: [Placement], spot: Spot) -> Bool {
+  around = colors_around(canvas, placements, spot.at)
+  canvas.is_open(spot.at)
+    and color_at(placements, spot.at) is none
+    and is_average(spot.blend, around)
+}
+
+pub spec fn is_average(blend: Color, colors: [Color]) -> Bool {
+  colors.size > 0
+    and blend.red == rounded(colors.sum(color => color.red), colors.size)
+    and blend.green == rounded(colors.sum(color => color.green), colors.size)
+    and blend.blue == rounded(colors.sum(color => color.blue), colors.size)
+}
+
+pub spec fn rounded(total: Int, count: Int) -> Int {
+  if count > 0 { (total + count / 2) / count } else { 0 }
+}
+
+// Whether `placed` is on the edge that `earlier` left, and no other spot there beats it.
+pub spec fn is_best(canvas: Canvas, earlier: [Placement], placed: Placement) -> Bool {
+  any chosen: Spot {
+    chosen.at == placed.at
+      and is_on_edge(canvas, earlier, chosen)
+      and placed.mismatch == placed.color.mismatch(chosen.blend)
+      and every other: Spot {
+        if is_on_edge(canvas, earlier, other) {
+          not other.match_for(placed.color).beats(chosen.match_for(placed.color))
+        }
+      }
+  }
+}
+
+// Whether `placed` puts the next color on an empty, open pixel: a starting point while any are
+// left, and after that the best spot on the edge.
+pub spec fn is_right_for(
+  plan: Plan,
+  color: Color,
+  earlier: [Placement],
+  placed: Placement,
+) -> Bool {
+  placed.color == color
+    and plan.canvas.is_open(placed.at)
+    and color_at(earlier, placed.at) is none
+    and if plan.starts.get(earlier.size) is some(start) {
+      placed.at == start
+    } else {
+      is_best(plan.canvas, earlier, placed)
+    }
+}
