@@ -13,14 +13,16 @@ pub type Order =
   | dark     // from dark to light
 
 pub data Dealing { order: Order = :hue, first_hue: Degrees = 0, seed: Int = 1 }
-pub data Deck { side: Side, colors: List<Color> }
+
+pub type Deck { pub readonly side: Side, pub readonly colors: List<Color> }
+  claim @colors.all_distinct(color => color)
+
 pub data TooFewColors { wanted: Int, available: Int }
 
 // Returns `count` different colors from the smallest cube that has enough. `reserved` is never
 // dealt, so that the paper can't repeat a color of the bloom.
 pub fn deal(count: Size, reserved: Color?, dealing: Dealing) -> Deck {
   claim if succeeds { result.colors.size == count }
-  claim if succeeds { result.colors.all_distinct(color => color) }
   claim if succeeds {
     every color in result.colors { reserved != color }
   }

@@ -74,7 +74,7 @@ pub fn Grid.set<T: Plain>(edit self, at: Point, value: T) {
   @cells[@size.position(at)] = value
 }
 
-fn Dimensions.position(self, at: Point) -> Int { Int(at.y) * @width + at.x }
+pub fn Dimensions.position(self, at: Point) -> Int { Int(at.y) * @width + at.x }
 
 test "a grid doesn't wrap around its sides" {
   var numbers = filled(Dimensions { width: 3, height: 2 }, 0)

@@ -20,6 +20,12 @@ pub fn grow(plan: Plan, colors: [Color]) -> List<Placement> {
   claim result.size == colors.size
   claim every turn, placed in result { is_right_for(plan, colors[turn], result[..turn], placed) }
 
+  // No pixel is painted twice, and the painted pixels are exactly the open ones.
+  claim result.all_distinct(placed => placed.at)
+  claim every at: Point {
+    plan.canvas.is_open(at) == (color_at(result, at) is not none)
+  }
+
   var bloom = Bloom(plan.canvas)
   for turn, color in colors {
     invariant bloom.canvas == plan.canvas and bloom.placements.size == turn
@@ -34,6 +40,18 @@ pub fn grow(plan: Plan, colors: [Color]) -> List<Placement> {
     }
 
     bloom.paint(placed)
+  }
+
+  prove every turn, placed in bloom.placements {
+    every past in 0..turn { bloom.placements[past].at != placed.at }
+  } by {
+    prove color_at(bloom.placements[..turn], placed.at) is none
+  }
+
+  prove every at: Point {
+    if plan.canvas.is_open(at) { color_at(bloom.placements, at) is not none }
+  } by {
+    none_is_left_over(plan.canvas, bloom.placements, at)
   }
 
   take bloom.placements

@@ -1,12 +1,12 @@
 // The command: reads the artist's choices, grows the bloom and saves the pictures.
 import cli
 import io
+import ./artwork { Artwork }
 import ./canvas { Canvas, Shape, Wall }
 import ./color { Color, rgb }
 import ./compromises
 import ./deck { Dealing, Degrees, Order, TooFewColors }
 import ./grid { Dimensions, Grid, Length, Point }
-import ./growth
 import ./pictures
 import ./plan { Plan, Refusal }
 import ./report
@@ -52,8 +52,8 @@ fn run(options: Options) {
   folder = options.folder.path()
   io.make_folders(folder)
 
-  placements = growth.grow(plan, dealt.colors)
-  save("{folder}/bloom.ppm", pictures.painting(options.size, options.paper, placements))
+  Artwork { placements, picture } = artwork.make(plan, dealt, options.paper)
+  save("{folder}/bloom.ppm", picture)
   for number in 1..=options.stages {
     so_far = pictures.stage(placements, number, options.stages)
     save(

@@ -1,12 +1,24 @@
 // Draws what grew.
 import ./color { Color }
-import ./grid { Dimensions, Grid }
+import ./grid { Dimensions, Grid, Point }
 import ./growth { Placement }
+import ./rules { color_at }
 
 // Paints the placements on `paper`, which shows wherever there's none.
 pub fn painting(size: Dimensions, paper: Color, placements: [Placement]) -> Grid<Color> {
+  claim result.size == size
+  claim every at: Point { result.get(at) == (color_at(placements, at) else paper) }
+
   var picture = grid.filled(size, paper)
-  for placed in placements { picture.set(placed.at, placed.color) }
+  for done, placed in placements {
+    invariant picture.size == size
+    invariant every at: Point {
+      picture.get(at) == (color_at(placements[..done], at) else paper)
+    }
+
+    picture.set(placed.at, placed.color)
+  }
+
   picture
 }
 

@@ -8,6 +8,11 @@ import ./growth { Placement }
 import ./plan { Plan }
 
 pub spec fn color_at(placements: [Placement], at: Point) -> Color? {
+  claim (result is none) == every placed in placements { placed.at != at }
+  claim if result is some(color) {
+    any placed in placements { placed.at == at and placed.color == color }
+  }
+
   last = placements.last() else return none
   if last.at == at { last.color } else { color_at(placements[..placements.size - 1], at) }
 }

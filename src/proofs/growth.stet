@@ -1,4 +1,4 @@
-// Lemmas for the proof that painting a pixel leaves the edge up to date.
+// Lemmas for the proofs that the edge stays up to date, and that the canvas is filled.
 part of growth
 
 // Whether one of the first `count` steps leads from `from` to `to`.
@@ -36,4 +36,34 @@ proof fn neighbors_are_mutual(canvas: Canvas, from: Point, n: Int, to: Point) {
   claim if canvas.neighbor(from, steps[n]) == to {
     canvas.neighbor(to, steps[steps.size - 1 - n]) == from
   }
+}
+
+// There are as many placements as open pixels, and no two share one, so each pixel has one.
+proof fn none_is_left_over(canvas: Canvas, placements: [Placement], at: Point) {
+  require placements.size == canvas.open_count(), placements.all_distinct(placed => placed.at)
+  require canvas.is_open(at), every placed in placements { canvas.is_open(placed.at) }
+  claim any placed in placements { placed.at == at }
+
+  size = canvas.open.size
+  open = true_positions(canvas.open.cells)
+  prove every one: Point {
+    every other: Point {
+      if size.contains(one) and size.contains(other) and one != other {
+        size.position(one) != size.position(other)
+      }
+    }
+  }
+
+  pigeonhole(placements, placed => size.position(placed.at), open)
+  prove open.has(size.position(at))
+}
+
+spec fn true_positions(flags: [Bool]) -> [Int] {
+  claim result.size == flags.count(flag => flag)
+  claim every n in 0..flags.size {
+    if flags[n] { result.has(n) }
+  }
+
+  last = flags.last() else return []
+  true_positions(flags[..flags.size - 1]) + if last { [flags.size - 1] } else { [] }
 }
