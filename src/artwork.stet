@@ -35,11 +35,7 @@ pub fn make(plan: Plan, dealt: Deck, paper: Color) -> Artwork {
 
   placements = growth.grow(plan, dealt.colors)
   picture = pictures.painting(plan.canvas.open.size, paper, placements)
-  prove every turn, placed in placements {
-    placed.color == dealt.colors[turn] and plan.canvas.is_open(placed.at)
-  }
 
-  prove every placed in placements { color_at(placements, placed.at) == placed.color }
   prove every turn, color in dealt.colors { picture.get(placements[turn].at) == color }
   Artwork { placements, picture }
 }

@@ -74,18 +74,10 @@ fn cube(side: Side) -> List<Color> {
   steps = levels(side)
   var colors = List<Color>()
   for r, red in steps {
-    invariant colors.size == r * side * side and colors.all_distinct(color => color)
-    invariant every color in colors { is_on_levels(color, steps) and steps[..r].has(color.red) }
-
     for g, green in steps {
       invariant colors.size == (r * side + g) * side and colors.all_distinct(color => color)
-      invariant every color in colors {
-        is_on_levels(color, steps)
-          and (steps[..r].has(color.red) or (color.red == red and steps[..g].has(color.green)))
-      }
 
       for b, blue in steps {
-        invariant colors.size == (r * side + g) * side + b and colors.all_distinct(color => color)
         invariant every color in colors {
           is_on_levels(color, steps)
             and (steps[..r].has(color.red)

@@ -48,6 +48,7 @@ fn Region.least_mismatch(self, color: Color) -> Mismatch {
   claim every other: Color {
     if @contains(other) { result <= color.mismatch(other) }
   } by {
+    // No channel of `other` is nearer than the region's own nearest level.
     gap_is_least(color.red, @low.red, @high.red, other.red)
     gap_is_least(color.green, @low.green, @high.green, other.green)
     gap_is_least(color.blue, @low.blue, @high.blue, other.blue)

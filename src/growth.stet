@@ -97,7 +97,7 @@ fn Bloom.paint(edit self, placed: Placement) {
   @frontier.set(placed.at, none)
   prove every at: Point { @painted.get(at) == color_at(@placements, at) }
   for done, step in steps {
-    invariant @frontier.blends.size == @canvas.open.size
+    // The neighbors visited so far are up to date, and every other pixel is as it was.
     invariant every spot: Spot {
       is_fresh = spot.at == placed.at or is_reached(@canvas, placed.at, done, spot.at)
       @frontier.edge.holds(spot)

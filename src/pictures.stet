@@ -10,14 +10,7 @@ pub fn painting(size: Dimensions, paper: Color, placements: [Placement]) -> Grid
   claim every at: Point { result.get(at) == (color_at(placements, at) else paper) }
 
   var picture = grid.filled(size, paper)
-  for done, placed in placements {
-    invariant picture.size == size
-    invariant every at: Point {
-      picture.get(at) == (color_at(placements[..done], at) else paper)
-    }
-
-    picture.set(placed.at, placed.color)
-  }
+  for placed in placements { picture.set(placed.at, placed.color) }
 
   picture
 }

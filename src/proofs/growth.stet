@@ -21,20 +21,9 @@ proof fn only_neighbors_change(canvas: Canvas, earlier: [Placement], placed: Pla
   }
 
   if not is_reached(canvas, placed.at, steps.size, at) {
-    prove every n in 0..steps.size { canvas.neighbor(at, steps[n]) != placed.at } by {
-      neighbors_are_mutual(canvas, at, n, placed.at)
-    }
-
     prove every step in steps {
       color_beside(canvas, earlier + [placed], at, step) == color_beside(canvas, earlier, at, step)
     }
-  }
-}
-
-proof fn neighbors_are_mutual(canvas: Canvas, from: Point, n: Int, to: Point) {
-  require 0 <= n < steps.size
-  claim if canvas.neighbor(from, steps[n]) == to {
-    canvas.neighbor(to, steps[steps.size - 1 - n]) == from
   }
 }
 
@@ -46,13 +35,6 @@ proof fn none_is_left_over(canvas: Canvas, placements: [Placement], at: Point) {
 
   size = canvas.open.size
   open = true_positions(canvas.open.cells)
-  prove every one: Point {
-    every other: Point {
-      if size.contains(one) and size.contains(other) and one != other {
-        size.position(one) != size.position(other)
-      }
-    }
-  }
 
   pigeonhole(placements, placed => size.position(placed.at), open)
   prove open.has(size.position(at))
