@@ -111,7 +111,10 @@ test "a canvas that can't be filled is refused, and nothing is saved" with scena
           + "bloom: a walled-off area of 1 pixel has no starting point, such as --start 8,8\n",
       }
 
-    expect run_command("out --size 2x2 --wall 0,0:1,1") == refused("the walls leave no pixel open")
+    expect run_command("out --size 1x1 --shape ring")
+      == refused("the shape and walls leave no pixel open")
+    expect run_command("out --size 2x2 --wall 0,0:1,1")
+      == refused("the shape and walls leave no pixel open")
     expect run_command("out --size 9x9 --start -1,4")
       == refused("the starting point -1,4 is off the canvas")
     expect run_command("out --size 9x9 --shape ring --start 4,4")

@@ -29,7 +29,7 @@ pub fn worst(placements: [Placement]) -> List<Text> {
 // Returns a line for each thing that's wrong.
 pub fn refusal(reason: Refusal) -> List<Text> {
   match reason {
-    :nothing_open => ["the walls leave no pixel open"]
+    :nothing_open => ["the shape and walls leave no pixel open"]
     :start_off_canvas(at) => ["the starting point {at} is off the canvas"]
     :start_not_open(at) => ["the starting point {at} is on a wall or outside the shape"]
     :start_repeated(at) => ["the starting point {at} is given twice"]
