@@ -12,3 +12,16 @@
 4. Ties are settled the same way every time, so the same command gives me the same print.
 5. If I've walled off an area with no starting point, I'm told before any work begins.
 6. The stages and the map of compromises show how this very print grew.
+
+## Other rules that an artist would notice
+- A pixel's neighbors are the eight around it, except that two which touch only at a corner aren't neighbors if both pixels beside that corner are closed. So a wall one pixel thick holds at any slant.
+- The neighbors' average is rounded to the nearest color, with halves going up.
+- A tie goes to the earlier pixel in one fixed, scrambled order of positions, which doesn't depend on the seed.
+- Colors that rank the same in the chosen order, such as those of one degree of hue, are dealt as the seed shuffled them. Grays count as red.
+- Starting points get the first colors in the order that they're given. One that's off the canvas, closed or repeated is refused. With none, the bloom starts at the open pixel nearest the middle.
+- A wall may run off the canvas. Its ends are round, and one of even width lies half a pixel up and to the left.
+- Every walled-off area is reported, even a single pixel where walls cross.
+- If any pixel is closed, the paper's color isn't dealt. If none is, it may be, and in a stage that pixel then looks empty.
+- A canvas has at most 67,108,864 pixels, and no more of them may be open than there are colors.
+- A compromise is measured when its color is placed, and not against the neighbors that it ends up with. The map's glow is relative to that print's worst one.
+- Pictures of the same name in the folder are replaced, each as a whole, and nothing else there is removed. A run that fails while saving may leave some pictures from an earlier run.
