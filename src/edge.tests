@@ -1,10 +1,9 @@
-import arrays
 import random
 import ./grid { point }
 
 fn random_color(edit rng: random.Rng, levels: Int) -> Color {
-  [red, green, blue] = arrays.map([0; 3], _ => u8(rng.below(levels) * 255 / (levels - 1)))
-  Color { red, green, blue }
+  channels = List.filled_by(3, _ => u8(rng.below(levels) * 255 / (levels - 1)))
+  rgb(channels[0], channels[1], channels[2])
 }
 
 fn best_by_looking_at_all(spots: [Spot], color: Color) -> Match? {
