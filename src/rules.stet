@@ -44,7 +44,8 @@ pub spec fn rounded(total: Int, count: Int) -> Int {
   if count > 0 { (total + count / 2) / count } else { 0 }
 }
 
-// Whether `placed` is on the edge that `earlier` left, and no other spot there beats it.
+// Whether `placed` is on the edge that `earlier` left, and no other spot there is closer in
+// color or wins a tie. Closeness is spelled out, so that a slip in `beats` would break the proof.
 pub spec fn is_best(canvas: Canvas, earlier: [Placement], placed: Placement) -> Bool {
   any chosen: Spot {
     chosen.at == placed.at
@@ -52,7 +53,8 @@ pub spec fn is_best(canvas: Canvas, earlier: [Placement], placed: Placement) -> 
       and placed.mismatch == placed.color.mismatch(chosen.blend)
       and every other: Spot {
         if is_on_edge(canvas, earlier, other) {
-          not other.match_for(placed.color).beats(chosen.match_for(placed.color))
+          placed.mismatch <= placed.color.mismatch(other.blend)
+            and not other.match_for(placed.color).beats(chosen.match_for(placed.color))
         }
       }
   }
