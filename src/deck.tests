@@ -55,3 +55,14 @@ test "the seed decides the shuffle" {
   expect first == deal(64, none, Dealing { order: :shuffle, seed: 1 })
   expect first != deal(64, none, Dealing { order: :shuffle, seed: 2 })
 }
+
+// Every print depends on these, so they must outlast a new version of the `random` module too.
+test "a seed picks and shuffles the colors as it always has" {
+  first = deal(7, none, Dealing { order: :shuffle }).colors
+  expect first.map(color => "{color}").join(" ")
+    == "#ff0000 #ffffff #000000 #00ff00 #0000ff #ffff00 #00ffff"
+
+  second = deal(10, black, Dealing { order: :shuffle, seed: -7 }).colors
+  expect second.map(color => "{color}").join(" ")
+    == "#00ff7f #7f7f7f #ffffff #ff7f00 #00ff00 #7f00ff #007fff #ff0000 #7fff7f #ff7fff"
+}

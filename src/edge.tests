@@ -42,3 +42,13 @@ test "a tie goes to the same pixel whichever joined the edge first" {
   for spot in each([darker, lighter], [lighter, darker]) { edge.add(spot) }
   expect edge.best_match(rgb(100, 100, 100)) == Match { spot: lighter, mismatch: 300 }
 }
+
+test "ties go in the order that they always have, out to the far pixels of the largest canvases" {
+  numbers = List.filled_by(16, n => n)
+  expect numbers.sorted_by(n => tie_rank(point(n % 4, n / 4)))
+    == [0, 9, 13, 15, 6, 1, 4, 11, 7, 2, 3, 14, 10, 12, 8, 5]
+
+  far = [point(4095, 4095), point(67_108_863, 0), point(0, 67_108_863)]
+  expect far.map(at => tie_rank(at))
+    == [(464_620_574, 4095, 4095), (3_709_989_350, 0, 67_108_863), (1_464_207_709, 67_108_863, 0)]
+}

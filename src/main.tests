@@ -1,4 +1,6 @@
 // These tests run the real main on a simulated machine.
+import codec
+import sha256
 import server/scenarios { CommandResult, read_file_bytes, run_command }
 
 fn with_tool(scene: fn()) {
@@ -58,6 +60,27 @@ test "the same command gives the same print, and another seed another" with scen
 
     expect saved_colors("a/bloom.ppm", 12, 9) == saved_colors("b/bloom.ppm", 12, 9)
     expect saved_colors("a/bloom.ppm", 12, 9) != saved_colors("c/bloom.ppm", 12, 9)
+  })
+}
+
+// An artist may keep a command in place of its print. If this fails, her prints have changed, so
+// mend the code and leave the digests alone.
+test "a kept command still gives the print that it always has" with scenarios {
+  (digest, options) = each(
+    ("53a98060845ccda2", "--size 16x12"),
+    ("e4ca86f9bef1611f", "--size 16x12 --order shuffle --seed 5"),
+    ("21f44e043393d92e", "--size 15x15 --shape oval --order light --paper white"),
+    ("387a5cf114098c77", "--size 25x25 --shape ring --first-hue 200 --seed -3"),
+    ("fe423e7269118fe1", "--size 14x17 --shape diamond --order dark"),
+    (
+      "4e01dc407411fb77",
+      "--size 16x16 --wall 2,1:9,8:4,13 --wall-width 2 --start 15,0 --start 0,8",
+    ),
+  )
+  with_tool(() => {
+    expect run_command("out {options}").exit_code == 0
+    print = read_file_bytes("out/bloom.ppm") else panic("the print wasn't saved")
+    expect codec.hex(sha256.sha256(print)[..8]) == digest
   })
 }
 
