@@ -1,5 +1,6 @@
 // Colors, and how far apart they are.
 import colors
+import ./rules { squared_distance }
 
 pub data Color { red: u8, green: u8, blue: u8 }
 
@@ -20,6 +21,8 @@ pub Color is FromText {
 pub type Mismatch = Int where 0 <= it <= 3 * 255 * 255
 
 pub fn Color.mismatch(self, other: Color) -> Mismatch {
+  claim result == squared_distance(self, other)
+
   squared_difference(@red, other.red)
     + squared_difference(@green, other.green)
     + squared_difference(@blue, other.blue)

@@ -17,6 +17,24 @@ pub spec fn color_at(placements: [Placement], at: Point) -> Color? {
   if last.at == at { last.color } else { color_at(placements[..placements.size - 1], at) }
 }
 
+// Whether two open pixels share a side, or a corner that has an open pixel beside it.
+pub spec fn are_neighbors(canvas: Canvas, one: Point, other: Point) -> Bool {
+  across = max(one.x - other.x, other.x - one.x)
+  down = max(one.y - other.y, other.y - one.y)
+  has_way_around =
+    canvas.is_open(Point { x: one.x, y: other.y }) or canvas.is_open(Point { x: other.x, y: one.y })
+  canvas.is_open(one)
+    and canvas.is_open(other)
+    and (across + down == 1 or (across == 1 and down == 1 and has_way_around))
+}
+
+// The program's steps lead to each neighbor once and to nothing else, so `colors_around` counts
+// just the right pixels.
+pub proof fn steps_find_each_neighbor_once(canvas: Canvas, at: Point, other: Point) {
+  claim are_neighbors(canvas, at, other) == any step in steps { canvas.neighbor(at, step) == other }
+  claim steps.count(step => canvas.neighbor(at, step) == other) <= 1
+}
+
 pub spec fn color_beside(canvas: Canvas, placements: [Placement], at: Point, step: Step) -> Color? {
   color_at(placements, try canvas.neighbor(at, step))
 }
@@ -41,7 +59,16 @@ pub spec fn is_average(blend: Color, colors: [Color]) -> Bool {
 }
 
 pub spec fn rounded(total: Int, count: Int) -> Int {
+  // It's the nearest whole number, with halves going up.
+  claim if total >= 0 and count > 0 { -count < 2 * (result * count - total) <= count }
+
   if count > 0 { (total + count / 2) / count } else { 0 }
+}
+
+// The square of the straight-line distance between two colors in the RGB cube.
+pub spec fn squared_distance(one: Color, other: Color) -> Int {
+  (red, green, blue) = (one.red - other.red, one.green - other.green, one.blue - other.blue)
+  red * red + green * green + blue * blue
 }
 
 // Whether `placed` is on the edge that `earlier` left, and no other spot there is closer in
@@ -50,10 +77,10 @@ pub spec fn is_best(canvas: Canvas, earlier: [Placement], placed: Placement) -> 
   any chosen: Spot {
     chosen.at == placed.at
       and is_on_edge(canvas, earlier, chosen)
-      and placed.mismatch == placed.color.mismatch(chosen.blend)
+      and placed.mismatch == squared_distance(placed.color, chosen.blend)
       and every other: Spot {
         if is_on_edge(canvas, earlier, other) {
-          placed.mismatch <= placed.color.mismatch(other.blend)
+          placed.mismatch <= squared_distance(placed.color, other.blend)
             and not other.match_for(placed.color).beats(chosen.match_for(placed.color))
         }
       }
@@ -72,7 +99,7 @@ pub spec fn is_right_for(
     and plan.canvas.is_open(placed.at)
     and color_at(earlier, placed.at) is none
     and if plan.starts.get(earlier.size) is some(start) {
-      placed.at == start
+      placed.at == start and placed.mismatch == 0
     } else {
       is_best(plan.canvas, earlier, placed)
     }
