@@ -1,4 +1,6 @@
 // Checks, before any work begins, that the bloom can fill its canvas.
+part proofs/plan
+
 import ./canvas { Canvas, steps }
 import ./grid { Grid, Point, point }
 import ./routes { can_reach, has_area, is_joined }
@@ -26,32 +28,79 @@ pub type Refusal =
   | start_repeated(Point)
   | walled_off(List<Area>)
 
-// With no `chosen` starting points, the bloom starts as near to the middle as it can.
+spec fn Refusal.is_true_of(self, canvas: Canvas, starts: [Point]) -> Bool {
+  match self {
+    :nothing_open => every at: Point { not canvas.is_open(at) }
+    :start_off_canvas(at) => starts.has(at) and not canvas.open.size.contains(at)
+    :start_not_open(at) => starts.has(at) and not canvas.is_open(at)
+    :start_repeated(at) => any n, start in starts { start == at and starts[..n].has(at) }
+    :walled_off(areas) => areas.size > 0 and are_walled_off(canvas, starts, areas)
+  }
+}
+
 pub fn Plan.new(take canvas: Canvas, chosen: [Point]) -> Plan {
-  starts: List<Point> = if chosen.is_empty() { [middlemost(canvas)] } else { copy chosen }
+  claim if succeeds {
+    result.canvas == canvas and result.starts == starting_points(canvas, chosen)
+  }
+
+  // Every refusal is for a true reason, so a canvas that can be filled is accepted.
+  claim if fails reason { reason.is_true_of(canvas, starting_points(canvas, chosen)) }
+  claim never panics
+  claim terminates
+
+  starts = starting_points(canvas, chosen)
+  if starts.is_empty() { fail Refusal.nothing_open }
   check_starts(canvas, starts)
   areas = walled_off_areas(canvas, starts)
   if not areas.is_empty() { fail Refusal.walled_off(areas) }
   Plan { canvas, starts }
 }
 
-fn middlemost(canvas: Canvas) -> Point {
+// With none `chosen`, the bloom starts as near to the middle as it can.
+fn starting_points(canvas: Canvas, chosen: [Point]) -> List<Point> {
+  claim if not chosen.is_empty() { result == chosen }
+  claim if chosen.is_empty() { result.size <= 1 and are_usable(canvas, result) }
+
+  if chosen.is_empty() and middlemost(canvas) is some(middle) { [middle] } else { copy chosen }
+}
+
+fn middlemost(canvas: Canvas) -> Point? {
+  claim if result is some(middle) {
+    canvas.is_open(middle)
+  } else {
+    every at: Point { not canvas.is_open(at) }
+  }
+
   size = canvas.open.size
   var best: Point? = none, best_distance = Int.max_value()
-  size.each_point(at => {
-    (across, down) = (size.width / 2 - at.x, size.height / 2 - at.y)
-    distance = across * across + down * down
-    if canvas.is_open(at) and distance < best_distance { (best, best_distance) = (at, distance) }
-  })
+  for y in 0..size.height {
+    invariant if best is none { has_none_before(canvas.open, 0, y) }
 
-  best else fail Refusal.nothing_open
+    for x in 0..size.width {
+      invariant if best is some(middle) {
+        canvas.is_open(middle)
+      } else {
+        best_distance == Int.max_value() and has_none_before(canvas.open, x, y)
+      }
+
+      at = point(x, y)
+      (across, down) = (size.width / 2 - x, size.height / 2 - y)
+      distance = across * across + down * down
+      if canvas.is_open(at) and distance < best_distance { (best, best_distance) = (at, distance) }
+    }
+  }
+
+  best
 }
 
 fn check_starts(canvas: Canvas, starts: [Point]) {
   claim if succeeds { are_usable(canvas, starts) }
+  claim if fails reason { reason.is_true_of(canvas, starts) }
 
   var seen = Set<Point>()
-  for start in starts {
+  for done, start in starts {
+    invariant every at: Point { seen.has(at) == starts[..done].has(at) }
+
     if not canvas.open.size.contains(start) { fail Refusal.start_off_canvas(start) }
     if not canvas.is_open(start) { fail Refusal.start_not_open(start) }
     if seen.has(start) { fail Refusal.start_repeated(start) }
@@ -96,15 +145,11 @@ fn walled_off_areas(canvas: Canvas, starts: [Point]) -> List<Area> {
 
   var areas = List<Area>()
   for y in 0..canvas.open.size.height {
-    invariant every at: Point {
-      if unreached.get(at) { at.y >= y }
-    }
+    invariant has_none_before(unreached, 0, y)
 
     for x in 0..canvas.open.size.width {
       invariant marks_whole_areas(canvas, unreached)
-      invariant every at: Point {
-        if unreached.get(at) { at.y > y or (at.y == y and at.x >= x) }
-      }
+      invariant has_none_before(unreached, x, y)
 
       invariant every at: Point {
         unreached.get(at)
@@ -129,19 +174,6 @@ fn walled_off_areas(canvas: Canvas, starts: [Point]) -> List<Area> {
   }
 
   areas
-}
-
-// Whether `marked` has only open pixels, and either all or none of each area's.
-spec fn marks_whole_areas(canvas: Canvas, marked: Grid<Bool>) -> Bool {
-  marked.size == canvas.open.size
-    and (every at: Point {
-      if marked.get(at) { canvas.is_open(at) }
-    })
-    and every at: Point {
-      every next: Point {
-        if are_neighbors(canvas, at, next) { marked.get(at) == marked.get(next) }
-      }
-    }
 }
 
 // Clears every pixel of `unreached` that's joined to `from`, and returns how many there were.
@@ -184,6 +216,9 @@ fn flood(canvas: Canvas, from: Point, edit unreached: Grid<Bool>) -> Int {
       }
     }
 
+    decreases grid.max_pixels - count
+
+    proof pixels_are_limited(canvas, found)
     count += 1
     for done, step in steps {
       invariant 1 <= count <= found.size
