@@ -7,7 +7,8 @@ import ./edge { Edge, Spot }
 import ./grid { Dimensions, Grid, Point }
 import ./plan { Plan }
 import ./rules {
-  color_at, color_beside, colors_around, is_average, is_best, is_on_edge, is_right_for,
+  are_neighbors, color_at, color_beside, colors_around, is_average, is_best, is_on_edge,
+  is_right_for,
 }
 
 // Where a color went, and how far it was from its neighbors then. That's 0 at a starting point.
@@ -26,6 +27,10 @@ pub fn grow(plan: Plan, colors: [Color]) -> List<Placement> {
     plan.canvas.is_open(at) == (color_at(result, at) is not none)
   }
 
+  // The edge never runs out early, so every plan is grown to the end.
+  claim never panics except ["deep recursion"]
+  claim terminates
+
   var bloom = Bloom(plan.canvas)
   for turn, color in colors {
     invariant bloom.canvas == plan.canvas and bloom.placements.size == turn
@@ -36,6 +41,8 @@ pub fn grow(plan: Plan, colors: [Color]) -> List<Placement> {
     placed = if plan.starts.get(turn) is some(start) {
       Placement { at: start, color, mismatch: 0 }
     } else {
+      prove every past, start in plan.starts { bloom.placements[past].at == start }
+      proof edge_remains(plan, bloom.placements)
       bloom.best_place(color)
     }
 
@@ -80,6 +87,7 @@ fn Bloom.new(take canvas: Canvas) -> Bloom {
 }
 
 fn Bloom.best_place(self, color: Color) -> Placement {
+  proved require any spot: Spot { is_on_edge(@canvas, @placements, spot) }
   claim result.color == color and is_best(@canvas, @placements, result)
 
   best =

@@ -1,6 +1,8 @@
 // Lemmas for the proofs that the edge stays up to date, and that the canvas is filled.
 part of growth
 
+import ../routes
+
 // Whether one of the first `count` steps leads from `from` to `to`.
 spec fn is_reached(canvas: Canvas, from: Point, count: Int, to: Point) -> Bool {
   any n in 0..min(count, steps.size) { canvas.neighbor(from, steps[n]) == to }
@@ -46,6 +48,82 @@ spec fn true_positions(flags: [Bool]) -> [Int] {
     if flags[n] { result.has(n) }
   }
 
+  claim result.all_distinct(n => n) and every n in result { 0 <= n < flags.size and flags[n] }
+
   last = flags.last() else return []
   true_positions(flags[..flags.size - 1]) + if last { [flags.size - 1] } else { [] }
+}
+
+// Once the starting points are painted, there's a spot on the edge until the canvas is full.
+proof fn edge_remains(plan: Plan, placements: [Placement]) {
+  require placements.size < plan.canvas.open_count()
+  require every start in plan.starts { color_at(placements, start) is not none }
+  claim any spot: Spot { is_on_edge(plan.canvas, placements, spot) }
+
+  canvas = plan.canvas
+  if every spot: Spot { not is_on_edge(canvas, placements, spot) } {
+    // With no edge, no route would lead off the painted pixels, so all would be painted already.
+    prove every at: Point {
+      every next: Point {
+        if color_at(placements, at) is not none and are_neighbors(canvas, at, next) {
+          color_at(placements, next) is not none
+        }
+      }
+    } by {
+      neighbor_is_on_edge(canvas, placements, at, next)
+    }
+
+    prove every start in plan.starts {
+      every at: Point {
+        if routes.is_joined(canvas, start, at) { color_at(placements, at) is not none }
+      }
+    } by {
+      routes.routes_stay_inside(canvas, start, pixel => color_at(placements, pixel) is not none)
+    }
+
+    filling_takes_enough(canvas, placements)
+  }
+}
+
+proof fn neighbor_is_on_edge(canvas: Canvas, placements: [Placement], painted: Point, at: Point) {
+  require color_at(placements, painted) is not none, are_neighbors(canvas, painted, at)
+  claim color_at(placements, at) is not none
+    or any spot: Spot { spot.at == at and is_on_edge(canvas, placements, spot) }
+
+  rules.steps_find_each_neighbor_once(canvas, at, painted)
+  around = colors_around(canvas, placements, at)
+  prove around.size > 0
+  blend = average_of(around)
+  prove color_at(placements, at) is not none or is_on_edge(canvas, placements, Spot { at, blend })
+}
+
+spec fn average_of(colors: [Color]) -> Color {
+  require colors.size > 0
+  claim is_average(result, colors)
+
+  Color {
+    red: u8(rules.rounded(colors.sum(color => color.red), colors.size)),
+    green: u8(rules.rounded(colors.sum(color => color.green), colors.size)),
+    blue: u8(rules.rounded(colors.sum(color => color.blue), colors.size)),
+  }
+}
+
+// It takes a placement for each open pixel to paint them all.
+proof fn filling_takes_enough(canvas: Canvas, placements: [Placement]) {
+  require every at: Point {
+    if canvas.is_open(at) { color_at(placements, at) is not none }
+  }
+
+  claim placements.size >= canvas.open_count()
+
+  size = canvas.open.size
+  open = true_positions(canvas.open.cells)
+  taken = placements.map(placed => size.position(placed.at))
+  prove every n in open { taken.has(n) } by {
+    at = grid.point(n % size.width, n / size.width)
+    prove size.contains(at) and size.position(at) == n
+    prove color_at(placements, at) is not none
+  }
+
+  pigeonhole(open, n => n, taken)
 }
