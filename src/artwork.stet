@@ -5,9 +5,16 @@ import ./grid { Grid, Point }
 import ./growth { Placement }
 import ./pictures
 import ./plan { Plan }
-import ./rules { color_at }
+import ./rules { color_at, is_right_for }
 
-pub data Artwork { placements: List<Placement>, picture: Grid<Color> }
+// A finished print, and how it grew.
+pub type Artwork {
+  pub readonly placements: List<Placement>,
+  pub readonly paper: Color,
+  pub readonly picture: Grid<Color>,
+}
+  claim @placements.all_distinct(placed => placed.at)
+  claim every at: Point { @picture.get(at) == (color_at(@placements, at) else @paper) }
 
 pub fn make(plan: Plan, dealt: Deck, paper: Color) -> Artwork {
   // Every dealt color is on an open pixel.
@@ -33,9 +40,30 @@ pub fn make(plan: Plan, dealt: Deck, paper: Color) -> Artwork {
     }
   }
 
+  // The picture is of a bloom that grew by the rules.
+  claim result.picture.size == plan.canvas.open.size and result.paper == paper
+  claim result.placements.size == dealt.colors.size
+  claim every turn, placed in result.placements {
+    is_right_for(plan, dealt.colors[turn], result.placements[..turn], placed)
+  }
+
   placements = growth.grow(plan, dealt.colors)
   picture = pictures.painting(plan.canvas.open.size, paper, placements)
 
   prove every turn, color in dealt.colors { picture.get(placements[turn].at) == color }
-  Artwork { placements, picture }
+  Artwork { placements, paper, picture }
+}
+
+// The picture at stage `number` of `count`.
+pub fn Artwork.stage(self, number: Size, count: Size) -> Grid<Color> {
+  require number <= count
+  claim result.size == @picture.size
+
+  // The pixels that were painted by then are as in the print, and the rest are paper.
+  claim every at: Point {
+    so_far = @placements[..@placements.size * number / (count + 1)]
+    result.get(at) == if so_far.any(placed => placed.at == at) { @picture.get(at) } else { @paper }
+  }
+
+  pictures.painting(@picture.size, @paper, pictures.stage(@placements, number, count))
 }

@@ -1,7 +1,7 @@
 // The command: reads the artist's choices, grows the bloom and saves the pictures.
 import cli
 import io
-import ./artwork { Artwork }
+import ./artwork
 import ./canvas { Canvas, Shape, Wall }
 import ./color { Color, rgb }
 import ./compromises
@@ -52,18 +52,14 @@ fn run(options: Options) {
   folder = options.folder.path()
   io.make_folders(folder)
 
-  Artwork { placements, picture } = artwork.make(plan, dealt, options.paper)
-  save("{folder}/bloom.ppm", picture)
+  art = artwork.make(plan, dealt, options.paper)
+  save("{folder}/bloom.ppm", art.picture)
   for number in 1..=options.stages {
-    so_far = pictures.stage(placements, number, options.stages)
-    save(
-      "{folder}/{stage_name(number, options.stages)}",
-      pictures.painting(options.size, options.paper, so_far),
-    )
+    save("{folder}/{stage_name(number, options.stages)}", art.stage(number, options.stages))
   }
 
-  worst = compromises.worst(placements, compromises_listed)
-  save("{folder}/compromises.ppm", compromises.map(options.size, placements, worst))
+  worst = compromises.worst(art.placements, compromises_listed)
+  save("{folder}/compromises.ppm", compromises.map(options.size, art.placements, worst))
 
   Console.print(report.dealt(dealt))
   for line in report.worst(worst) { Console.print(line) }

@@ -19,13 +19,43 @@ pub fn painting(size: Dimensions, paper: Color, placements: [Placement]) -> Grid
 // between the empty canvas and the finished bloom.
 pub fn stage(placements: [Placement], number: Size, count: Size) -> [Placement] {
   require number <= count
+  claim result == placements[..placements.size * number / (count + 1)]
 
   placements[..placements.size.mul_div(number, count + 1, :floor) else never]
 }
 
-// Encodes a picture as a binary PPM file.
+// Whether `bytes` is a binary PPM file that has each of the picture's pixels in its place.
+pub spec fn is_ppm_of(bytes: [u8], picture: Grid<Color>) -> Bool {
+  opaque
+
+  (width, height) = (picture.size.width, picture.size.height)
+  header = "P6\n{width} {height}\n255\n".bytes
+  bytes.size == header.size + 3 * width * height
+    and header.is_prefix_of(bytes)
+    and every at: Point {
+      if picture.size.contains(at) {
+        has_color(bytes, header.size + 3 * (at.y * width + at.x), picture.get(at))
+      }
+    }
+}
+
+spec fn has_color(bytes: [u8], offset: Int, color: Color) -> Bool {
+  bytes.get(offset) == color.red
+    and bytes.get(offset + 1) == color.green
+    and bytes.get(offset + 2) == color.blue
+}
+
 pub fn ppm(picture: Grid<Color>) -> List<u8> {
+  claim is_ppm_of(result, picture)
+
   var bytes = concat(["P6\n{picture.size.width} {picture.size.height}\n255\n"])
-  for color in picture.cells { bytes.extend([color.red, color.green, color.blue]) }
+  spec header = bytes
+  for done, color in picture.cells {
+    invariant header.is_prefix_of(bytes) and bytes.size == header.size + 3 * done
+    invariant every n in 0..done { has_color(bytes, header.size + 3 * n, picture.cells[n]) }
+
+    bytes.extend([color.red, color.green, color.blue])
+  }
+
   bytes
 }
