@@ -3,13 +3,39 @@ import ./color { Color, Mismatch, rgb }
 import ./grid { Dimensions, Grid, Point, point }
 import ./growth { Placement }
 
+// Whether `listed` are compromises from `placements`, the worst first and none twice, and none
+// that's left out is worse than any of them.
+pub spec fn are_worst_of(listed: [Placement], placements: [Placement]) -> Bool {
+  are_real = every placed in listed { placements.has(placed) and placed.mismatch > 0 }
+  are_in_order = every n, placed in listed {
+    every above in 0..n { listed[above].mismatch >= placed.mismatch }
+  }
+
+  has_no_repeats =
+    listed.all_distinct(placed => placed.at) or not placements.all_distinct(placed => placed.at)
+  none_is_worse = every other in placements {
+    listed.has(other) or every placed in listed { other.mismatch <= placed.mismatch }
+  }
+
+  are_real and are_in_order and has_no_repeats and none_is_worse
+}
+
 // Returns up to `count` placements with the largest mismatches, the worst first. Of two that are
 // equally bad, the earlier comes first. A starting point or a perfect match is no compromise.
 pub fn worst(placements: [Placement], count: Size) -> List<Placement> {
+  claim result.size == min(count, placements.count(placed => placed.mismatch > 0))
+  claim are_worst_of(result, placements)
+
   var kept = List<Placement>()
-  for placed in placements {
+  for done, placed in placements {
+    invariant kept.size == min(count, placements[..done].count(other => other.mismatch > 0))
+    invariant are_worst_of(kept, placements[..done])
+    invariant kept.size == count
+      or every other in placements[..done] { other.mismatch == 0 or kept.has(other) }
+
     if placed.mismatch == 0 { continue }
-    kept.insert(kept.count(other => other.mismatch >= placed.mismatch), placed)
+    rank = kept.find_where(other => other.mismatch < placed.mismatch) else kept.size
+    kept.insert(rank, placed)
     kept.truncate(count)
   }
 
