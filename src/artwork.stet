@@ -17,6 +17,11 @@ pub type Artwork {
   claim every at: Point { @picture.get(at) == (color_at(@placements, at) else @paper) }
 
 pub fn make(plan: Plan, dealt: Deck, paper: Color) -> Artwork {
+  proved require dealt.colors.size == plan.canvas.open_count()
+  proved require if plan.canvas.does_paper_show() { not dealt.colors.has(paper) }
+  claim never panics except ["deep recursion"]
+  claim terminates
+
   // Every dealt color is on an open pixel.
   claim every color in dealt.colors {
     any at: Point { plan.canvas.is_open(at) and result.picture.get(at) == color }
@@ -31,10 +36,10 @@ pub fn make(plan: Plan, dealt: Deck, paper: Color) -> Artwork {
     }
   }
 
-  // No two open pixels share a color.
+  // An open pixel's color is nowhere else on the canvas, not even on a wall or around the shape.
   claim every one: Point {
     every other: Point {
-      if one != other and plan.canvas.is_open(one) and plan.canvas.is_open(other) {
+      if one != other and plan.canvas.is_open(one) and plan.canvas.open.size.contains(other) {
         result.picture.get(one) != result.picture.get(other)
       }
     }

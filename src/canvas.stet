@@ -90,6 +90,14 @@ fn is_near_segment(offset: (F64, F64), run: (F64, F64), radius: F64) -> Bool {
 pub fn Canvas.is_open(self, at: Point) -> Bool { @open.get(at) }
 pub fn Canvas.open_count(self) -> Size { @open.cells.count(is_open => is_open) }
 
+pub fn Canvas.does_paper_show(self) -> Bool {
+  claim every at: Point {
+    if @open.size.contains(at) and not @is_open(at) { result }
+  }
+
+  @open.cells.has(false)
+}
+
 pub data Step { x: i8, y: i8 }
 
 // The ways from a pixel to the eight around it.

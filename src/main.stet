@@ -43,10 +43,9 @@ fn run(options: Options) {
   for wall in options.walls { canvas.add_wall(wall, options.wall_width) }
   plan = Plan(canvas, options.starts)
 
-  count = plan.canvas.open_count()
-  does_paper_show = count < plan.canvas.open.cells.size
+  reserved: Color? = if plan.canvas.does_paper_show() { options.paper } else { none }
   dealing = Dealing { order: options.order, first_hue: options.first_hue, seed: options.seed }
-  dealt = deck.deal(count, if does_paper_show { options.paper } else { none }, dealing)
+  dealt = deck.deal(plan.canvas.open_count(), reserved, dealing)
 
   // A large bloom takes a while, so a bad folder should be found first.
   folder = options.folder.path()

@@ -43,6 +43,17 @@ test "the paper shows on walls, and nowhere else" with scenarios {
   })
 }
 
+// Each canvas would take a whole cube, the paper's color included, if that weren't kept out.
+test "the paper's color is kept out of a shape that has no walls" with scenarios {
+  (shape, width, height, open) = each(("oval", 4, 3, 8), ("ring", 3, 3, 8), ("diamond", 4, 3, 8))
+  with_tool(() => {
+    expect run_command("out --size {width}x{height} --shape {shape} --paper white").exit_code == 0
+    colors = saved_colors("out/bloom.ppm", width, height)
+    expect colors.count(color => color == rgb(255, 255, 255)) == width * height - open
+    expect Set.of(colors).size == open + 1
+  })
+}
+
 test "the first color dealt goes to the starting point" with scenarios {
   with_tool(() => {
     expect run_command("out --size 4x2 --start 3,1 --order light").exit_code == 0
