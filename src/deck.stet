@@ -27,6 +27,20 @@ pub fn deal(count: Size, reserved: Color?, dealing: Dealing) -> Deck {
     every color in result.colors { reserved != color }
   }
 
+  // They're from the cube that the deck names, and in the chosen order.
+  claim if succeeds {
+    every color in result.colors { is_on_levels(color, levels(result.side)) }
+  }
+
+  claim if succeeds {
+    every n in 1..count {
+      dealing.rank(result.colors[n - 1]) <= dealing.rank(result.colors[n])
+    }
+  }
+
+  // It only fails if 24 bits don't have that many colors.
+  claim if fails { count + Int(reserved is not none) > 1 << 24 }
+
   side = smallest_side(count, reserved)
   var colors = cube(side)
   if reserved is some(paper) and colors.find(paper) is some(at) { colors.swap_remove(at) }
@@ -50,6 +64,8 @@ fn Dealing.rank(self, color: Color) -> Int {
 }
 
 fn smallest_side(count: Size, reserved: Color?) -> Side {
+  claim if fails { colors_available(256, reserved) < count }
+
   for side in 2..=256 {
     if colors_available(side, reserved) >= count { return side }
   }
