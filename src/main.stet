@@ -1,12 +1,13 @@
 // The command: reads the artist's choices, grows the bloom and saves the pictures.
 import cli
 import io
-import ./artwork
+import ./artwork { Artwork }
 import ./canvas { Canvas, Shape, Wall }
 import ./color { Color, rgb }
 import ./compromises
 import ./deck { Dealing, Degrees, Order, TooFewColors }
 import ./grid { Dimensions, Grid, Length, Point }
+import ./growth { Placement }
 import ./pictures
 import ./plan { Plan, Refusal }
 import ./report
@@ -38,7 +39,30 @@ Options is cli.Cli {
   paper as "--paper COLOR"
 }
 
+// No work begins, and no file is touched, until the canvas is found to have no walled-off area.
+claim before deck.deal(_, _, _) { Plan.new returned _ }
+claim before io.make_folders(_, _) { Plan.new returned _ and deck.deal returned _ }
+claim before save(_, _) { artwork.make returned _ }
+claim never uses files except [io.make_folders, save]
+
 fn run(options: Options) {
+  // One bloom is grown, and that's the one that the artist is given.
+  claim artwork.make.calls.size <= 1
+  claim before save_pictures(folder, art, stages, ringed) {
+    last artwork.make returned made
+      and identical(art, made)
+      and are_the_worst(ringed, art)
+      and folder == options.folder.path()
+      and stages == options.stages
+  }
+
+  claim before report.worst(listed) {
+    last artwork.make returned made and are_the_worst(listed, made)
+  }
+
+  claim if succeeds { save_pictures returned _ }
+  claim never uses save except [save_pictures]
+
   var canvas = Canvas(options.size, options.shape)
   for wall in options.walls { canvas.add_wall(wall, options.wall_width) }
   plan = Plan(canvas, options.starts)
@@ -52,21 +76,51 @@ fn run(options: Options) {
   io.make_folders(folder)
 
   art = artwork.make(plan, dealt, options.paper)
-  save("{folder}/bloom.ppm", art.picture)
-  for number in 1..=options.stages {
-    save("{folder}/{stage_name(number, options.stages)}", art.stage(number, options.stages))
-  }
-
   worst = compromises.worst(art.placements, compromises_listed)
-  save("{folder}/compromises.ppm", compromises.map(options.size, art.placements, worst))
+  save_pictures(folder, art, options.stages, worst)
 
   Console.print(report.dealt(dealt))
   for line in report.worst(worst) { Console.print(line) }
 }
 
+spec fn are_the_worst(listed: [Placement], art: Artwork) -> Bool {
+  compromises.are_worst_of(listed, art.placements)
+    and listed.size == min(5, art.placements.count(placed => placed.mismatch > 0))
+}
+
+fn save_pictures(folder: Path, art: Artwork, stages: Size, worst: [Placement]) {
+  claim if succeeds { was_saved(print_path(folder), art.picture) }
+  claim if succeeds {
+    every number in 1..=stages {
+      was_saved(stage_path(folder, number, stages), art.stage(number, stages))
+    }
+  }
+
+  claim if succeeds {
+    was_saved(map_path(folder), compromises.map(art.picture.size, art.placements, worst))
+  }
+
+  claim save.calls.size <= stages + 2
+
+  save(print_path(folder), art.picture)
+  for number in 1..=stages {
+    save(stage_path(folder, number, stages), art.stage(number, stages))
+  }
+
+  save(map_path(folder), compromises.map(art.picture.size, art.placements, worst))
+}
+
+spec fn was_saved(path: Path, picture: Grid<Color>) -> Bool {
+  any io.save(saved, bytes, _) returned _ { saved == path and pictures.is_ppm_of(bytes, picture) }
+}
+
+fn print_path(folder: Path) -> Path { "{folder}/bloom.ppm" }
+fn map_path(folder: Path) -> Path { "{folder}/compromises.ppm" }
+
 // The names sort in order, and the count keeps them apart from an earlier run's with more stages.
-fn stage_name(number: Int, count: Int) -> Text {
-  "stage-{number.zero_pad("{count}".size)}-of-{count}.ppm"
+fn stage_path(folder: Path, number: Int, count: Int) -> Path {
+  name = "stage-{number.zero_pad("{count}".size)}-of-{count}.ppm"
+  "{folder}/{name}"
 }
 
 fn save(path: Path, picture: Grid<Color>) { io.save(path, pictures.ppm(picture)) }
