@@ -20,6 +20,48 @@ expect blank(7, 5, :ring).sketch() == "#.....# ....... ..###.. ....... #.....#"
 expect blank(5, 5, :diamond).sketch() == "##.## #...# ..... #...# ##.##"
 expect blank(5, 5, :diamond).open_count() == 13
 
+// The shapes in exact arithmetic, with lengths scaled so that the sides are `reach` from the
+// middle.
+fn model_covers(shape: Shape, size: Dimensions, at: Point) -> Bool {
+  reach = size.width * size.height
+  x = (2 * Int(at.x) + 1 - size.width).abs() * size.height
+  y = (2 * Int(at.y) + 1 - size.height).abs() * size.width
+  match shape {
+    :rectangle => true
+    :oval => x * x + y * y <= reach * reach
+    :ring => 4 * reach * reach <= 25 * (x * x + y * y) <= 25 * reach * reach
+    :diamond => x + y <= reach
+  }
+}
+
+fn pixels_unlike_model(width: Length, height: Length, shape: Shape) -> List<Point> {
+  canvas = blank(width, height, shape)
+  var unlike = List<Point>()
+  canvas.open.size.each_point(at => {
+    if canvas.is_open(at) != model_covers(shape, canvas.open.size, at) { unlike.push(at) }
+  })
+
+  unlike
+}
+
+test "each shape has its exact outline at every small size" {
+  shape = each(Shape.all)
+  for width in 1..=24 {
+    for height in 1..=24 { expect pixels_unlike_model(width, height, shape) == [] }
+  }
+}
+
+test "each shape has its exact outline at the sizes of real prints" {
+  (width, height) = each((512, 512), (641, 377), (3, 4096))
+  expect pixels_unlike_model(width, height, each(Shape.all)) == []
+}
+
+// Opening these would change the prints of kept commands. See the open question in NOTES.md.
+test "rounding closes some pixels whose centers are exactly on the rim of a ring's hole" {
+  expect pixels_unlike_model(25, 25, :ring).map(at => "{at}").join(" ")
+    == "9,8 15,8 8,9 16,9 8,15 16,15 9,16 15,16"
+}
+
 test "a wall is as thick as it's asked to be" {
   expect walled([(2, 0), (2, 3)], 1).sketch() == "..#... ..#... ..#... ..#..."
   expect walled([(2, 0), (2, 4)], 2).sketch() == ".##... .##... .##... .##..."
@@ -33,6 +75,109 @@ test "a wall turns corners, ends where it's told, and may run off the canvas" {
   expect walled([(-2_147_483_648, 1), (2_147_483_647, 1)], 1).sketch()
     == "...... ###### ...... ......"
   expect walled([(20, 20), (30, 30)], 1).open_count() == 24
+}
+
+fn one_wall(from: Point, to: Point, width: Length) -> Canvas {
+  var canvas = blank(11, 7)
+  canvas.add_wall(Wall { corners: [from, to] }, width)
+  canvas
+}
+
+fn Canvas.drawing(self) -> Text { @sketch().replace(" ", "\n") }
+
+test "a thick wall has round ends, level or slanted" {
+  expect one_wall(point(3, 3), point(7, 3), 5).drawing() == """
+    ...........
+    ..#######..
+    .#########.
+    .#########.
+    .#########.
+    ..#######..
+    ...........
+    """
+  expect one_wall(point(2, 2), point(8, 4), 3).drawing() == """
+    ...........
+    .###.......
+    .######....
+    .#########.
+    ....######.
+    .......###.
+    ...........
+    """
+}
+
+test "a wall of even width lies half a pixel up and to the left" {
+  expect one_wall(point(3, 3), point(8, 3), 4).drawing() == """
+    ...........
+    ..#######..
+    .#########.
+    .#########.
+    ..#######..
+    ...........
+    ...........
+    """
+  expect one_wall(point(2, 5), point(9, 2), 2).drawing() == """
+    ...........
+    ........##.
+    .....#####.
+    ...#####...
+    .#####.....
+    .##........
+    ...........
+    """
+}
+
+// Finds the nearest point of the wall's center line, in exact arithmetic. Lengths are in half
+// pixels, so `width` is the wall's radius.
+fn model_closes(from: Point, to: Point, width: Int, at: Point) -> Bool {
+  shift = 1 - width % 2
+  (x, y) = (2 * Int(at.x - from.x) + shift, 2 * Int(at.y - from.y) + shift)
+  (run_x, run_y) = (2 * Int(to.x - from.x), 2 * Int(to.y - from.y))
+
+  // That point is `share / whole` of the way along.
+  whole = max(run_x * run_x + run_y * run_y, 1)
+  share = (x * run_x + y * run_y).clamp(0, whole)
+  (x * whole - run_x * share).pow(2) + (y * whole - run_y * share).pow(2) <= (width * whole).pow(2)
+}
+
+fn check_wall(shape: Shape, corners: [Point], width: Length) {
+  bare = blank(11, 9, shape)
+  var canvas = copy bare
+  canvas.add_wall(Wall { corners }, width)
+  canvas.open.size.each_point(at => {
+    var is_wall = false
+    for n in 1..corners.size {
+      if model_closes(corners[n - 1], corners[n], width, at) { is_wall = true }
+    }
+
+    expect canvas.is_open(at) == (bare.is_open(at) and not is_wall)
+  })
+}
+
+test "a short wall closes exactly the model's pixels, at every slant and width" {
+  width = each(1..=6)
+  for x in -1..=11 {
+    for y in -1..=9 { check_wall(:rectangle, [point(5, 4), point(x, y)], width) }
+  }
+}
+
+type Nearby = Int where -8 <= it <= 18
+type Thickness = Int where 1 <= it <= 12
+
+test "a wall with a corner closes exactly the model's pixels, on or off any shape" (
+  shape: Shape,
+  corners: [(Nearby, Nearby); 3],
+  width: Thickness,
+) {
+  check_wall(shape, corners.map(((x, y)) => point(x, y)), width)
+}
+
+test "a slanted wall stays in place when its ends are very far away" {
+  (x, y) = each((1, 1), (2, -1), (1, 3), (5, 2))
+  width = each(1..=4)
+  far = 400_000_000
+  expect one_wall(point(5 - far * x, 3 - far * y), point(5 + far * x, 3 + far * y), width).sketch()
+    == one_wall(point(5 - 20 * x, 3 - 20 * y), point(5 + 20 * x, 3 + 20 * y), width).sketch()
 }
 
 fn Canvas.neighbors(self, x: Int, y: Int) -> List<(i32, i32)> {
