@@ -1,4 +1,8 @@
+import ./grid { Length }
+
 const white = rgb(255, 255, 255)
+const cyan = rgb(0, 220, 255)
+const faint_black = rgb(16, 16, 32)
 
 // A row of black pixels that were placed from left to right.
 fn row(mismatches: [Mismatch]) -> List<Placement> {
@@ -32,4 +36,71 @@ test "a ring stops at the canvas's edge, and doesn't hide another ringed pixel" 
   cells = map(Dimensions { width: 7, height: 1 }, placements, worst(placements, 2)).cells
   expect cells[1] == ring_color and cells[3] == white and cells[5] == white
   expect cells.count(color => color == ring_color) == 1
+}
+
+// A black bloom that fills the picture, with a compromise at each of `poor`, and no other.
+fn ringed_map(width: Length, height: Length, poor: [Point]) -> Grid<Color> {
+  size = Dimensions { width, height }
+  var placements = List<Placement>()
+  size.each_point(at => {
+    placements.push(Placement {
+      at,
+      color: rgb(0, 0, 0),
+      mismatch: if poor.has(at) { 9 } else { 0 },
+    })
+  })
+
+  map(size, placements, worst(placements, 5))
+}
+
+// The rows, with * for a white pixel, o for a ring's and . for one that doesn't glow.
+fn drawing(picture: Grid<Color>) -> Text {
+  marks = Map.of_pairs([(white, "*"), (cyan, "o"), (faint_black, ".")])
+  rows = picture.cells.chunks(picture.size.width)
+  rows.map(colors => colors.map(color => marks.get(color) else "?").join("")).join("\n")
+}
+
+test "rings go round their pixels, cross each other, and are cut off at every side" {
+  expect drawing(ringed_map(15, 8, [point(0, 0), point(6, 3), point(8, 4), point(14, 7)])) == """
+    *.o............
+    ..o.ooooo......
+    ooo.o.ooooo....
+    ....o.*.o.o....
+    ....o.o.*.o....
+    ....ooooo.o.ooo
+    ......ooooo.o..
+    ............o.*
+    """
+}
+
+test "a ring is round, and grows with the shorter side of the picture" {
+  (width, height, inner, outer) = each((200, 64, 3, 4), (63, 200, 2, 3), (512, 512, 10, 12))
+  picture = ringed_map(width, height, [point(20, 30)])
+  picture.size.each_point(at => {
+    radius = (Int(at.x - 20).pow(2) + Int(at.y - 30).pow(2)).isqrt()
+    expected = if radius == 0 {
+      white
+    } else if inner <= radius < outer {
+      cyan
+    } else {
+      faint_black
+    }
+
+    expect picture.get(at) == expected
+  })
+}
+
+test "each pixel glows in its own place, by its distance as a share of the worst" {
+  placements = [
+    Placement { at: point(2, 1), color: white, mismatch: 0 },
+    Placement { at: point(0, 1), color: rgb(0, 0, 0), mismatch: 20 * 20 },
+    Placement { at: point(3, 0), color: rgb(0, 0, 0), mismatch: 100 * 100 },
+    Placement { at: point(1, 0), color: rgb(0, 255, 0), mismatch: 45 * 45 },
+    Placement { at: point(3, 1), color: rgb(0, 0, 0), mismatch: 80 * 80 },
+  ]
+
+  black = rgb(0, 0, 0)
+  cells = map(Dimensions { width: 4, height: 2 }, placements, []).cells
+  expect cells[..4] == [black, rgb(255, 102, 56), black, white]
+  expect cells[4..] == [rgb(146, 16, 32), black, rgb(58, 58, 74), rgb(255, 255, 85)]
 }
