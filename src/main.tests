@@ -136,6 +136,27 @@ test "the worst compromises are listed and mapped" with scenarios {
   })
 }
 
+test "each listed compromise has its color in the print, and its ring on the map" with scenarios {
+  with_tool(() => {
+    lines = run_command("out --size 20x13 --order shuffle").stdout.lines()
+    print = saved_colors("out/bloom.ppm", 20, 13)
+    map = saved_colors("out/compromises.ppm", 20, 13)
+    var listed = List<Point>()
+    for line in lines[2..] {
+      words = line.words().list()
+      at = Point.read(words[2]) else panic("the third word is a point")
+      expect "{print[at.y * 20 + at.x]}" == words[0]
+      listed.push(at)
+    }
+
+    expect listed.size == 5 and map[listed[0].y * 20 + listed[0].x] == rgb(255, 255, 255)
+    for n, color in map {
+      radii = listed.map(at => ((n % 20 - at.x).pow(2) + (n / 20 - at.y).pow(2)).isqrt())
+      expect (color == rgb(0, 220, 255)) == (radii.has(2) and not radii.has(0))
+    }
+  })
+}
+
 test "a canvas that can't be filled is refused, and nothing is saved" with scenarios {
   with_tool(() => {
     expect run_command("out --size 9x9 --wall 2,0:2,8 --wall 7,8:8,7 --wall-width 1")
@@ -183,4 +204,25 @@ test "a bad option is named, and exits with 2" with scenarios {
 
 test "a folder that can't be made exits with 3" with scenarios {
   with_tool(() => { expect run_command("file --size 2x2").exit_code == 3 })
+}
+
+test "a picture that can't be saved exits with 3, and reports no success" with scenarios {
+  name = each("bloom.ppm", "stage-2-of-3.ppm", "compromises.ppm")
+  with_tool(() => {
+    // The first run leaves a folder where the second has to save that picture.
+    expect run_command("out/{name} --size 2x2").exit_code == 0
+    result = run_command("out --size 2x2")
+    expect result.exit_code == 3 and result.stdout == "" and result.stderr.contains(name)
+  })
+}
+
+test "a second run replaces its own pictures, and leaves the others" with scenarios {
+  with_tool(() => {
+    expect run_command("out --size 4x4 --stages 2").exit_code == 0
+    earlier = saved_colors("out/stage-1-of-2.ppm", 4, 4)
+    expect run_command("out --size 3x2 --stages 1").exit_code == 0
+    expect Set.of(saved_colors("out/bloom.ppm", 3, 2)).size == 6
+    expect saved_colors("out/compromises.ppm", 3, 2).size == 6
+    expect saved_colors("out/stage-1-of-2.ppm", 4, 4) == earlier
+  })
 }
