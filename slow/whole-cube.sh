@@ -8,6 +8,7 @@ trap 'rm -r "$folder"' EXIT
 
 "$PROGRAM" "$folder" --size 4096x4096 --stages 0
 python3 - "$folder/bloom.ppm" <<'END'
+import hashlib
 import sys
 
 header = b"P6\n4096 4096\n255\n"
@@ -17,5 +18,6 @@ seen = bytearray(1 << 24)
 for at in range(len(header), len(picture), 3):
     seen[int.from_bytes(picture[at : at + 3], "big")] = 1
 assert all(seen), "a color is missing"
+assert hashlib.sha256(picture).hexdigest().startswith("c6df48613dc396e6"), "the print has changed"
 print("Every color is there exactly once.")
 END
