@@ -74,8 +74,6 @@ fn middlemost(canvas: Canvas) -> Point? {
   size = canvas.open.size
   var best: Point? = none, best_distance = Int.max_value()
   for y in 0..size.height {
-    invariant if best is none { has_none_before(canvas.open, 0, y) }
-
     for x in 0..size.width {
       invariant if best is some(middle) {
         canvas.is_open(middle)
@@ -134,21 +132,11 @@ fn walled_off_areas(canvas: Canvas, starts: [Point]) -> List<Area> {
   claim are_walled_off(canvas, starts, result)
 
   var unreached = copy canvas.open
-  for done, start in starts {
-    invariant marks_whole_areas(canvas, unreached)
-    invariant every at: Point {
-      unreached.get(at) == (canvas.is_open(at) and not can_reach(canvas, starts[..done], at))
-    }
-
-    _ = flood(canvas, start, edit unreached)
-  }
+  for start in starts { _ = flood(canvas, start, edit unreached) }
 
   var areas = List<Area>()
   for y in 0..canvas.open.size.height {
-    invariant has_none_before(unreached, 0, y)
-
     for x in 0..canvas.open.size.width {
-      invariant marks_whole_areas(canvas, unreached)
       invariant has_none_before(unreached, x, y)
 
       invariant every at: Point {
@@ -163,8 +151,6 @@ fn walled_off_areas(canvas: Canvas, starts: [Point]) -> List<Area> {
           and not can_reach(canvas, starts, area.first)
           and has_area(canvas, area.first, area.pixels)
       }
-
-      invariant every n, area in areas { not is_in_any(canvas, areas[..n], area.first) }
 
       first = point(x, y)
       pixels = flood(canvas, first, edit unreached)
@@ -200,46 +186,18 @@ fn flood(canvas: Canvas, from: Point, edit unreached: Grid<Bool>) -> Int {
   spec var found: List<Point> = [from]
   proof routes.joined_to_itself(canvas, from)
   while waiting.pop_front() is some(at) {
-    invariant 0 <= count <= found.size and waiting.items() == found[count..] and found.has(from)
-    invariant unreached.size == canvas.open.size and found.all_distinct(pixel => pixel)
-    invariant every pixel in found {
-      is_joined(canvas, from, pixel) and (old unreached).get(pixel)
-    }
-
-    invariant every pixel: Point {
-      unreached.get(pixel) == ((old unreached).get(pixel) and not found.has(pixel))
-    }
-
-    invariant every n in 0..count {
-      every next: Point {
-        if are_neighbors(canvas, found[n], next) { not unreached.get(next) }
-      }
-    }
-
+    invariant 0 <= count <= found.size and waiting.items() == found[count..]
+    invariant has_flooded(canvas, from, found, old unreached, unreached)
+    invariant every n in 0..count { has_none_around(canvas, unreached, found[n]) }
     decreases grid.max_pixels - count
 
     proof pixels_are_limited(canvas, found)
     count += 1
     for done, step in steps {
-      invariant 1 <= count <= found.size
-        and waiting.items() == found[count..]
-        and found.has(from)
-        and found[count - 1] == at
-      invariant unreached.size == canvas.open.size and found.all_distinct(pixel => pixel)
-      invariant every pixel in found {
-        is_joined(canvas, from, pixel) and (old unreached).get(pixel)
-      }
-
-      invariant every pixel: Point {
-        unreached.get(pixel) == ((old unreached).get(pixel) and not found.has(pixel))
-      }
-
-      invariant every n in 0..count - 1 {
-        every next: Point {
-          if are_neighbors(canvas, found[n], next) { not unreached.get(next) }
-        }
-      }
-
+      invariant 1 <= count <= found.size and waiting.items() == found[count..]
+      invariant has_flooded(canvas, from, found, old unreached, unreached)
+      invariant every n in 0..count - 1 { has_none_around(canvas, unreached, found[n]) }
+      invariant found[count - 1] == at
       invariant every n in 0..done {
         if canvas.neighbor(at, steps[n]) is some(next) { not unreached.get(next) }
       }

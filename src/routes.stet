@@ -45,8 +45,6 @@ pub proof fn area_is_counted(canvas: Canvas, from: Point, pixels: [Point]) {
   require pixels.all_distinct(at => at)
   require every at: Point { pixels.has(at) == is_joined(canvas, from, at) }
   claim has_area(canvas, from, pixels.size)
-
-  prove Listing { pixels }.is_area_of(canvas, from)
 }
 
 pub proof fn joined_to_itself(canvas: Canvas, at: Point) {

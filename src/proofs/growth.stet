@@ -92,7 +92,6 @@ proof fn neighbor_is_on_edge(canvas: Canvas, placements: [Placement], painted: P
 
   rules.steps_find_each_neighbor_once(canvas, at, painted)
   around = colors_around(canvas, placements, at)
-  prove around.size > 0
   blend = average_of(around)
   prove color_at(placements, at) is not none or is_on_edge(canvas, placements, Spot { at, blend })
 }

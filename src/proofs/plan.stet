@@ -21,6 +21,28 @@ spec fn marks_whole_areas(canvas: Canvas, marked: Grid<Bool>) -> Bool {
     }
 }
 
+spec fn has_none_around(canvas: Canvas, marked: Grid<Bool>, at: Point) -> Bool {
+  every next: Point {
+    if are_neighbors(canvas, at, next) { not marked.get(next) }
+  }
+}
+
+// Whether `found` is `from` and other pixels that are joined to it, each listed once, and clearing
+// just those has turned `before` into `now`.
+spec fn has_flooded(
+  canvas: Canvas,
+  from: Point,
+  found: [Point],
+  before: Grid<Bool>,
+  now: Grid<Bool>,
+) -> Bool {
+  now.size == before.size
+    and found.has(from)
+    and found.all_distinct(at => at)
+    and (every at in found { is_joined(canvas, from, at) and before.get(at) })
+    and every at: Point { now.get(at) == (before.get(at) and not found.has(at)) }
+}
+
 proof fn pixels_are_limited(canvas: Canvas, pixels: [Point]) {
   require pixels.all_distinct(at => at), every at in pixels { canvas.is_open(at) }
   claim pixels.size <= grid.max_pixels
