@@ -4,12 +4,13 @@
 - **What if the open pixels don't number a perfect cube?** The smallest cube that's large enough is used, and the seed picks which of its colors are left out. So the whole cube appears only when the numbers agree, as they do at 512x512.
 - **What does "whose neighbors match it best" measure?** The straight-line distance in RGB from the color to the average of the pixel's painted neighbors. Going by the single closest neighbor was tried too, and looks like crystals and not smoke.
 - **Is a walled-off area only reported, or refused?** It's refused, since going on would leave open pixels empty.
+- **Is a pixel open if its center is exactly on the rim of a ring's hole?** Rounding decides, so a few are closed at some odd sizes, such as eight at 25x25. Opening them would be tidier, but would change those prints for an artist who has kept their commands.
 
 ## Rules that must always hold
 1. No two open pixels of my print share a color, and every dealt color is there.
 2. Every open pixel is filled, and no color lands on a wall or outside my shape.
 3. After the starting points, each color goes to the empty pixel on the growing edge whose neighbors match it best.
-4. Ties are settled the same way every time, so the same command gives me the same print.
+4. Ties are settled the same way every time, so the same command gives me the same print, in later versions too.
 5. If I've walled off an area with no starting point, I'm told before any work begins.
 6. The stages and the map of compromises show how this very print grew.
 
@@ -19,6 +20,7 @@
 - A tie goes to the earlier pixel in one fixed, scrambled order of positions, which doesn't depend on the seed.
 - Colors that rank the same in the chosen order, such as those of one degree of hue, are dealt as the seed shuffled them. Grays count as red.
 - Starting points get the first colors in the order that they're given. One that's off the canvas, closed or repeated is refused. With none, the bloom starts at the open pixel nearest the middle.
+- A pixel is inside a shape if its center is. The shapes stretch to the canvas's sides, and a ring's hole is two fifths as wide and as high as the ring.
 - A wall may run off the canvas. Its ends are round, and one of even width lies half a pixel up and to the left.
 - Every walled-off area is reported, even a single pixel where walls cross.
 - If any pixel is closed, the paper's color isn't dealt. If none is, it may be, and in a stage that pixel then looks empty.

@@ -31,24 +31,47 @@ A canvas that can't be filled is refused before anything is grown or saved, with
 A bad command line exits with 2, and a picture that can't be saved with 3.
 
 ## What's proved
-These hold for every run that finishes:
-- In the finished picture, every dealt color is on an open pixel, every open pixel has a dealt color,
-  and no two open pixels share one. All other pixels are left as paper (src/artwork.stet).
+Which pixels are open comes from the shape and the walls, and is only tested. These hold whichever
+they are.
+
+**Walled-off areas** (src/plan.stet, in the words of src/routes.stet)
+- A canvas is accepted only if each open pixel has a route, from neighbor to neighbor, from a
+  starting point. Until then no color is dealt and no file is touched.
+- Every refusal of a canvas or a starting point is true. One for walled-off areas lists each area
+  that's really cut off, once and with its size, and no other.
+- That check always comes to an answer.
+
+**The print** (src/artwork.stet and src/deck.stet, in the words of src/rules.stet)
+- An accepted canvas is refused its colors only if 24 bits don't have enough. Once they're dealt, the
+  bloom grows to the end: the edge never runs out, and no pixel is painted twice.
+- Every dealt color is on an open pixel, every open pixel has a dealt color, and the rest is paper.
+  An open pixel's color is nowhere else in the print, not even as the paper's.
 - Colors are placed in the order that they were dealt, the first of them on the starting points.
 - Each later color goes to a pixel on the edge, and no other pixel on the edge matches it better or
-  wins a tie against it. The index never misses one (src/rules.stet has the exact words).
-- Of two pixels that tie, exactly one wins, whichever is looked at first.
+  wins a tie against it. Neighbors, their average and the distance between colors are as NOTES.md says.
+- Of two pixels that tie, exactly one wins, whichever is looked at first. Which one is only tested.
 
-The proofs take the program's own word for which pixels are open, which are neighbors and how far
-apart two colors are. Those three are only tested.
+**What's saved and listed** (src/main.stet, src/pictures.stet and src/compromises.stet)
+- A run that succeeds has saved the print, each stage and the map, all from the one bloom that it
+  grew. Each is a PPM that has every pixel of its picture in its place.
+- Stage 1 of 3 has the first quarter of the colors, rounded down, just where the print has them, and
+  paper elsewhere. The other stages, and other numbers of them, go the same way.
+- The compromises that are picked for the list and the rings are the five worst, or all of them if
+  there are fewer. The worst is first, and none is picked twice.
+
+The proofs don't cover running out of memory or stack, and they end where the bytes are handed to
+`io.save`. Outside the check of the plan and the making of the print, indexes and sums may be checked
+at run time, where a failed check would stop the program.
 
 ## What's only tested
-- Walled-off areas are all found, so that the edge doesn't run out early. If it did, or if a pixel
-  were about to be painted twice, a check at run time would stop the program.
-- The shapes, the walls, the choice of cube, the orders of dealing, and that the paper's color is
-  kept out of the print.
-- The same command gives the same print.
-- The stages, the map, the list of compromises, the PPM encoding and the command line.
+- The same command gives the same print, in later builds too. src/main.tests and
+  test/kept-prints.sh pin prints of every shape and order, and other tests pin the shuffle and the
+  order of ties.
+- The shapes and the walls, which are compared pixel by pixel with models in exact arithmetic.
+- That the default starting point is the nearest to the middle.
+- That the cube is the smallest that will do, and the hue and lightness that the deck is sorted by.
+- The map's glow and its rings.
+- The command line, the files' names, the wording of what's printed and the exit codes.
 
 Small blooms are also compared, placement by placement, with a model that has no index.
-slow/whole-cube.sh counts the colors in a 4096x4096 print.
+slow/whole-cube.sh counts the colors in a 4096x4096 print, and pins it.
