@@ -91,6 +91,7 @@ pub fn Canvas.is_open(self, at: Point) -> Bool { @open.get(at) }
 pub fn Canvas.open_count(self) -> Size { @open.cells.count(is_open => is_open) }
 
 pub fn Canvas.does_paper_show(self) -> Bool {
+  claim result == (@open_count() < @open.size.width * @open.size.height)
   claim every at: Point {
     if @open.size.contains(at) and not @is_open(at) { result }
   }
