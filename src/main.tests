@@ -1,7 +1,7 @@
 // These tests run the real main on a simulated machine.
 import codec
 import sha256
-import server/scenarios { CommandResult, read_file_bytes, run_command }
+import server/scenarios { CommandResult, check_concurrent, read_file_bytes, run_command }
 
 fn with_tool(scene: fn()) {
   scenarios.run(main, autostart: false, files: [("file", "not a folder")], scene)
@@ -225,4 +225,8 @@ test "a second run replaces its own pictures, and leaves the others" with scenar
     expect saved_colors("out/compromises.ppm", 3, 2).size == 6
     expect saved_colors("out/stage-1-of-2.ppm", 4, 4) == earlier
   })
+}
+
+test "two runs into one folder at once leave the pictures of one or the other" with scenarios {
+  with_tool(() => check_concurrent("out --size 3x3 --stages 1", "out --size 4x2 --stages 1"))
 }
