@@ -102,6 +102,11 @@ fn save_pictures(folder: Path, art: Artwork, stages: Size, worst: [Placement]) {
 
   claim save.calls.size <= stages + 2
 
+  // A run waits for its turn at the folder, if the disk has locks.
+  claim before save(_, _) {
+    io.lock returned _ or io.lock failed io.Error { reason: :unsupported, .. }
+  }
+
   save(print_path(folder), art.picture)
   for number in 1..=stages {
     save(stage_path(folder, number, stages), art.stage(number, stages))
