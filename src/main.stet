@@ -43,7 +43,7 @@ Options is cli.Cli {
 claim before deck.deal(_, _, _) { Plan.new returned _ }
 claim before io.make_folders(_, _) { Plan.new returned _ and deck.deal returned _ }
 claim before save(_, _) { artwork.make returned _ }
-claim never uses files except [io.make_folders, save]
+claim never uses files except [io.make_folders, io.lock, save]
 
 fn run(options: Options) {
   // One bloom is grown, and that's the one that the artist is given.
@@ -107,12 +107,19 @@ fn save_pictures(folder: Path, art: Artwork, stages: Size, worst: [Placement]) {
     io.lock returned _ or io.lock failed io.Error { reason: :unsupported, .. }
   }
 
+  _turn = wait_for_turn(folder)
   save(print_path(folder), art.picture)
   for number in 1..=stages {
     save(stage_path(folder, number, stages), art.stage(number, stages))
   }
 
   save(map_path(folder), compromises.map(art.picture.size, art.placements, worst))
+}
+
+// Keeps other runs out of the folder until the result is dropped. A disk with no locks can't, but
+// pictures may still be saved there.
+fn wait_for_turn(folder: Path) -> io.Lock? {
+  io.lock("{folder}/") catch io.Error { reason: :unsupported, .. } { return none }
 }
 
 spec fn was_saved(path: Path, picture: Grid<Color>) -> Bool {

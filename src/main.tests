@@ -1,7 +1,7 @@
 // These tests run the real main on a simulated machine.
 import codec
 import sha256
-import server/scenarios { CommandResult, check_concurrent, read_file_bytes, run_command }
+import server/scenarios { CommandResult, check_concurrent, main_host, read_file_bytes, run_command }
 
 fn with_tool(scene: fn()) {
   scenarios.run(main, autostart: false, files: [("file", "not a folder")], scene)
@@ -229,4 +229,12 @@ test "a second run replaces its own pictures, and leaves the others" with scenar
 
 test "two runs into one folder at once leave the pictures of one or the other" with scenarios {
   with_tool(() => check_concurrent("out --size 3x3 --stages 1", "out --size 4x2 --stages 1"))
+}
+
+test "pictures can be saved on a disk that has no locks" with scenarios {
+  with_tool(() => {
+    main_host().edit_disk(disk => { disk.has_flock = false })
+    expect run_command("out --size 2x2").exit_code == 0
+    expect Set.of(saved_colors("out/bloom.ppm", 2, 2)).size == 4
+  })
 }
