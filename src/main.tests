@@ -238,3 +238,15 @@ test "pictures can be saved on a disk that has no locks" with scenarios {
     expect Set.of(saved_colors("out/bloom.ppm", 2, 2)).size == 4
   })
 }
+
+test "a disk that fills up doesn't leave the last print's map beside the new print" with scenarios {
+  with_tool(() => {
+    expect run_command("out --size 2x2 --stages 0").exit_code == 0
+
+    // There's room for one picture of this size, but not for two.
+    main_host().edit_disk(disk => { disk.free_bytes = 300 })
+    expect run_command("out --size 8x8 --stages 0").exit_code == 3
+    expect saved_colors("out/bloom.ppm", 8, 8).size == 64
+    expect read_file_bytes("out/compromises.ppm") is none
+  })
+}
