@@ -250,3 +250,26 @@ test "a disk that fills up doesn't leave the last print's map beside the new pri
     expect read_file_bytes("out/compromises.ppm") is none
   })
 }
+
+fn pictures_in(folder: Str) -> List<List<u8>?> {
+  names = ["bloom", "stage-1-of-2", "stage-2-of-2", "compromises"]
+  names.map(name => read_file_bytes("{folder}/{name}.ppm"))
+}
+
+test "whatever stops a run, there's a whole print, and only its own stages and map" with scenarios {
+  with_tool(() => {
+    expect run_command("out --size 3x3 --stages 2").exit_code == 0
+    expect run_command("undisturbed --size 4x2 --stages 2").exit_code == 0
+    (earlier, later) = (pictures_in("out"), pictures_in("undisturbed"))
+
+    result = simulate(() => run_command("out --size 4x2 --stages 2"))
+    left = pictures_in("out")
+    if result.exit_code == 0 { expect left == later }
+    its_own = if left[0] == later[0] { later } else { earlier }
+    expect left[0] == its_own[0]
+    for n, picture in left { expect picture is none or picture == its_own[n] }
+
+    expect run_command("out --size 4x2 --stages 2").exit_code == 0
+    expect pictures_in("out") == later
+  })
+}
