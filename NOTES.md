@@ -26,4 +26,6 @@
 - If any pixel is closed, the paper's color isn't dealt. If none is, it may be, and in a stage that pixel then looks empty.
 - A canvas has at most 67,108,864 pixels, and no more of them may be open than there are colors.
 - A compromise is measured when its color is placed, and not against the neighbors that it ends up with. The map's glow is relative to that print's worst one.
-- Pictures of the same name in the folder are replaced, each as a whole, and nothing else there is removed. A run that fails while saving may leave some pictures from an earlier run.
+- Pictures of the same name in the folder are replaced, each as a whole, and nothing else there is removed. If one of them is write-protected, none is changed.
+- The stages and the map that will be replaced are removed before the print is saved, so a run that stops partway may leave some missing. The new ones get a new file's permissions.
+- Runs that share a folder take turns at saving, unless its disk has no locks. The last to save wins.

@@ -43,7 +43,8 @@ Options is cli.Cli {
 claim before deck.deal(_, _, _) { Plan.new returned _ }
 claim before io.make_folders(_, _) { Plan.new returned _ and deck.deal returned _ }
 claim before save(_, _) { artwork.make returned _ }
-claim never uses files except [io.make_folders, io.lock, save]
+claim before save_pictures(_, _, _, _) { artwork.make returned _ }
+claim never uses files except [io.make_folders, save_pictures]
 
 fn run(options: Options) {
   // One bloom is grown, and that's the one that the artist is given.
@@ -103,13 +104,23 @@ fn save_pictures(folder: Path, art: Artwork, stages: Size, worst: [Placement]) {
   claim save.calls.size <= stages + 2
 
   // A run waits for its turn at the folder, if the disk has locks.
-  claim before save(_, _) {
-    io.lock returned _ or io.lock failed io.Error { reason: :unsupported, .. }
+  claim before save(_, _) { has_waited_for_turn() }
+  claim before io.remove(_, _) { has_waited_for_turn() }
+
+  // Nothing is removed but the stages and the map that are about to be replaced.
+  claim before io.remove(removed, _) {
+    removed == map_path(folder)
+      or any number in 1..=stages { removed == stage_path(folder, number, stages) }
   }
 
+  claim never uses files except [io.lock, io.open_to_write, io.remove, save]
+
   _turn = wait_for_turn(folder)
+  remove_earlier_stages_and_map(folder, stages)
   save(print_path(folder), art.picture)
   for number in 1..=stages {
+    invariant was_saved(print_path(folder), art.picture)
+
     save(stage_path(folder, number, stages), art.stage(number, stages))
   }
 
@@ -120,6 +131,25 @@ fn save_pictures(folder: Path, art: Artwork, stages: Size, worst: [Placement]) {
 // pictures may still be saved there.
 fn wait_for_turn(folder: Path) -> io.Lock? {
   io.lock("{folder}/") catch io.Error { reason: :unsupported, .. } { return none }
+}
+
+spec fn has_waited_for_turn() -> Bool {
+  io.lock returned _ or io.lock failed io.Error { reason: :unsupported, .. }
+}
+
+// If this run stopped partway, an earlier run's would pass for those of the new print.
+fn remove_earlier_stages_and_map(folder: Path, stages: Size) {
+  // Unlike a save, a removal wouldn't stop at a write-protected picture.
+  check_writable(print_path(folder))
+  for number in 1..=stages { check_writable(stage_path(folder, number, stages)) }
+  check_writable(map_path(folder))
+
+  for number in 1..=stages { io.remove(stage_path(folder, number, stages)) }
+  io.remove(map_path(folder))
+}
+
+fn check_writable(path: Path) {
+  _ = io.open_to_write(path, create: false) catch io.Error { reason: :missing, .. } { return }
 }
 
 spec fn was_saved(path: Path, picture: Grid<Color>) -> Bool {

@@ -1,5 +1,6 @@
 // These tests run the real main on a simulated machine.
 import codec
+import file_details
 import sha256
 import server/scenarios { CommandResult, check_concurrent, main_host, read_file_bytes, run_command }
 
@@ -271,5 +272,20 @@ test "whatever stops a run, there's a whole print, and only its own stages and m
 
     expect run_command("out --size 4x2 --stages 2").exit_code == 0
     expect pictures_in("out") == later
+  })
+}
+
+test "a write-protected picture stops a run before any picture is changed" with scenarios {
+  name = each("bloom.ppm", "stage-1-of-2.ppm", "stage-2-of-2.ppm", "compromises.ppm")
+  with_tool(() => {
+    expect run_command("out --size 3x3 --stages 2").exit_code == 0
+    earlier = pictures_in("out")
+    main_host().run_function(() => {
+      file_details.chmod("out/{name}", 0o444) catch _ { panic("the picture should be there") }
+    })
+
+    result = run_command("out --size 4x2 --stages 2")
+    expect result.exit_code == 3 and result.stderr.contains(name)
+    expect pictures_in("out") == earlier
   })
 }
