@@ -47,6 +47,25 @@ claim before save_pictures(_, _, _, _) { artwork.make returned _ }
 claim never uses files except [io.make_folders, save_pictures]
 
 fn run(options: Options) {
+  // The plan has the artist's starting points, and the deck is dealt for it as she chose.
+  claim before Plan.new(_, starts) { starts == options.starts }
+  claim before deck.deal(count, reserved, dealing) {
+    last Plan.new returned plan
+      and count == plan.canvas.open_count()
+      and (reserved is not none) == plan.canvas.does_paper_show()
+      and dealing.order == options.order
+      and dealing.first_hue == options.first_hue
+      and dealing.seed == options.seed
+  }
+
+  claim before artwork.make(plan, dealt, paper) {
+    last Plan.new returned planned
+      and last deck.deal returned cards
+      and identical(plan, planned)
+      and identical(dealt, cards)
+      and paper == options.paper
+  }
+
   // One bloom is grown, and that's the one that the artist is given.
   claim artwork.make.calls.size <= 1
   claim before save_pictures(folder, art, stages, ringed) {

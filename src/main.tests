@@ -181,6 +181,28 @@ test "a canvas that can't be filled is refused, and nothing is saved" with scena
   })
 }
 
+// Rooms are one pixel wide, with a wall between each and the next.
+test "every wall and starting point counts, and every area without one is named" with scenarios {
+  started = each(1..=9)
+  var command = "out --size 17x2 --wall-width 1 --stages 0", complaints = ""
+  for room in 0..9 {
+    if room > 0 { command.add(" --wall {2 * room - 1},0:{2 * room - 1},1") }
+    start = "--start {2 * room},0"
+    if room < started {
+      command.add(" {start}")
+    } else {
+      complaints.add(
+        "bloom: a walled-off area of 2 pixels has no starting point, such as {start}\n"
+      )
+    }
+  }
+
+  with_tool(() => {
+    result = run_command(command)
+    expect result.stderr == complaints and result.exit_code == Int(started < 9)
+  })
+}
+
 test "a bad option is named, and exits with 2" with scenarios {
   with_tool(() => {
     for (option, value) in [
