@@ -5,6 +5,7 @@
 - **What does "whose neighbors match it best" measure?** The straight-line distance in RGB from the color to the average of the pixel's painted neighbors. Going by the single closest neighbor was tried too, and looks like crystals and not smoke.
 - **Is a walled-off area only reported, or refused?** It's refused, since going on would leave open pixels empty.
 - **Is a pixel open if its center is exactly on the rim of a ring's hole?** Rounding decides, so a few are closed at some odd sizes, such as eight at 25x25. Opening them would be tidier, but would change those prints for an artist who has kept their commands.
+- **Where is the middle of an even side?** It's taken as the pixel just right of or below the true center. If that pixel is closed, the default start may not be the nearest to the true center: a 14x13 ring starts at 9,4, though 7,3 is nearer. Measuring from the true center would change kept prints.
 
 ## Rules that must always hold
 1. No two open pixels of my print share a color, and every dealt color is there.
@@ -19,7 +20,7 @@
 - The neighbors' average is rounded to the nearest color, with halves going up.
 - A tie goes to the earlier pixel in one fixed, scrambled order of positions, which doesn't depend on the seed.
 - Colors that rank the same in the chosen order, such as those of one degree of hue, are dealt as the seed shuffled them. Grays count as red.
-- Starting points get the first colors in the order that they're given. One that's off the canvas, closed or repeated is refused. With none, the bloom starts at the open pixel nearest the middle.
+- Starting points get the first colors in the order that they're given. One that's off the canvas, closed or repeated is refused. With none, the bloom starts at the open pixel nearest the middle one, such as 256,256 at 512x512, and a tie goes to the first in reading order.
 - A pixel is inside a shape if its center is. The shapes stretch to the canvas's sides, and a ring's hole is two fifths as wide and as high as the ring.
 - A wall may run off the canvas. Its ends are round, and one of even width lies half a pixel up and to the left.
 - Every walled-off area is reported, even a single pixel where walls cross.

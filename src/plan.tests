@@ -17,6 +17,19 @@ test "the bloom starts at the open pixel nearest the middle, unless it's told ot
   expect Plan(blank(), [point(6, 4), point(0, 0)]).starts == [point(6, 4), point(0, 0)]
 }
 
+// Moving the middle of an even side would change kept prints. See the open question in NOTES.md.
+test "the default start is nearest to the middle pixel, and the first such in reading order" {
+  for width in 2..=24 {
+    for height in 2..=24 {
+      canvas = Canvas(Dimensions { width, height }, :ring)
+      var open = List<Point>()
+      canvas.open.size.each_point(at => if canvas.is_open(at) { open.push(at) })
+      expect middlemost(canvas)
+        == open.min_by(at => (at.x - width / 2).pow(2) + (at.y - height / 2).pow(2))
+    }
+  }
+}
+
 test "a starting point has to be an open pixel of its own" {
   expect Plan(blank(), [point(7, 0)]) fails Refusal.start_off_canvas(point(7, 0))
   expect Plan(blank(:oval), [point(0, 0)]) fails Refusal.start_not_open(point(0, 0))
