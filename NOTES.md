@@ -2,10 +2,12 @@
 
 ## Open questions about the spec
 - **What if the open pixels don't number a perfect cube?** The smallest cube that's large enough is used, and the seed picks which of its colors are left out. So the whole cube appears only when the numbers agree, as they do at 512x512.
-- **What does "whose neighbors match it best" measure?** The straight-line distance in RGB from the color to the average of the pixel's painted neighbors. Going by the single closest neighbor was tried too, and looks like crystals and not smoke.
-- **Is a walled-off area only reported, or refused?** It's refused, since going on would leave open pixels empty.
+- **What does "whose neighbors match it best" measure?** The straight-line distance in RGB from the color to the average of the pixel's painted neighbors. Going by the single closest neighbor was tried too, and looks like crystals and not smoke. The average is rounded first, which now and then picks another pixel than the exact one would.
+- **Is a walled-off area only reported, or refused?** It's refused, since going on would leave open pixels empty. Thin walls that cross at a shallow angle can trap dozens of single pixels, each of which then needs a starting point. Such specks could count as wall instead.
 - **Is a pixel open if its center is exactly on the rim of a ring's hole?** Rounding decides, so a few are closed at some odd sizes, such as eight at 25x25. Opening them would be tidier, but would change those prints for an artist who has kept their commands.
 - **Where is the middle of an even side?** It's taken as the pixel just right of or below the true center. If that pixel is closed, the default start may not be the nearest to the true center: a 14x13 ring starts at 9,4, though 7,3 is nearer. Measuring from the true center would change kept prints.
+- **Should an earlier run's other stages be removed?** After `--stages 8` and then a run with 3 into the same folder, the eight stay, though their print is gone. Removing them would keep the folder to one print, but would delete pictures that the run doesn't replace.
+- **Should a report of walled-off areas name the default start too?** It doesn't, and giving any `--start` turns the default off. So an artist who gave none, and adds just the points that are suggested, is refused once more, for the middle area.
 
 ## Rules that must always hold
 1. No two open pixels of my print share a color, and every dealt color is there.

@@ -28,7 +28,10 @@ A canvas that can't be filled is refused before anything is grown or saved, with
     $ tmp/bloom tmp/split --wall 100,0:100,511
     bloom: a walled-off area of 50,688 pixels has no starting point, such as --start 0,0
 
-A bad command line exits with 2, and a picture that can't be saved with 3.
+Any `--start` takes the place of the default one in the middle, so that canvas needs two.
+
+A bad command line exits with 2, and a picture that can't be saved with 3. If the pictures are saved
+but the list can't be printed, the code is 101, or 141 for a closed pipe.
 
 ## What's proved
 Which pixels are open comes from the shape and the walls, and is only tested. These hold whichever
@@ -47,13 +50,17 @@ they are.
 - Every dealt color is on an open pixel, every open pixel has a dealt color, and the rest is paper.
   An open pixel's color is nowhere else in the print, not even as the paper's.
 - Colors are placed in the order that they were dealt, the first of them on the starting points.
+  The starting points, the order and the paper are those of the options (src/main.stet).
 - Each later color goes to a pixel on the edge, and no other pixel on the edge matches it better or
   wins a tie against it. Neighbors, their average and the distance between colors are as NOTES.md says.
 - Of two pixels that tie, exactly one wins, whichever is looked at first. Which one is only tested.
 
 **What's saved and listed** (src/main.stet, src/pictures.stet and src/compromises.stet)
 - A run that succeeds has saved the print, each stage and the map, all from the one bloom that it
-  grew. Each is a PPM that has every pixel of its picture in its place.
+  grew. Each is a PPM that has every pixel of its picture in its place. That their names differ, so
+  that none replaces another, is only tested.
+- A run removes no file but the stages and the map that it's about to save. Before it removes or
+  saves any, it waits for the folder's lock, if the disk has locks.
 - Stage 1 of 3 has the first quarter of the colors, rounded down, just where the print has them, and
   paper elsewhere. The other stages, and other numbers of them, go the same way.
 - The compromises that are picked for the list and the rings are the five worst, or all of them if
@@ -68,10 +75,12 @@ at run time, where a failed check would stop the program.
   test/kept-prints.sh pin prints of every shape and order, and other tests pin the shuffle and the
   order of ties.
 - The shapes and the walls, which are compared pixel by pixel with models in exact arithmetic.
-- That the default starting point is the nearest to the middle.
+- That a print is never left beside another's map, or another's stages of the same count: not by a
+  failing disk, a kill or a power cut, nor by two runs at once on a disk that has locks.
+- That the default starting point is the nearest to the middle pixel.
 - That the cube is the smallest that will do, and the hue and lightness that the deck is sorted by.
 - The map's glow and its rings.
-- The command line, the files' names, the wording of what's printed and the exit codes.
+- The command line, the files' names, the exit codes, and how refusals and compromises are printed.
 
 Small blooms are also compared, placement by placement, with a model that has no index.
 slow/whole-cube.sh counts the colors in a 4096x4096 print, and pins it.
