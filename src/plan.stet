@@ -154,7 +154,6 @@ fn walled_off_areas(canvas: Canvas, starts: [Point]) -> List<Area> {
 
       first = point(x, y)
       pixels = flood(canvas, first, edit unreached)
-      proof routes.joined_to_itself(canvas, first)
       if pixels > 0 { areas.push(Area { first, pixels }) }
     }
   }
