@@ -21,6 +21,15 @@ test "the cube is the smallest that has enough colors besides the paper's" {
   expect deal(27, rgb(0, 0, 1), Dealing {}).side == 3
 }
 
+test "every cube is used until it's full, and no further" {
+  for side in 2..256 {
+    expect smallest_side(side.pow(3), none) == side
+    expect smallest_side(side.pow(3) + 1, none) == side + 1
+    expect smallest_side(side.pow(3) - 1, black) == side
+    expect smallest_side(side.pow(3), black) == side + 1
+  }
+}
+
 test "there are only 2^24 colors" {
   expect smallest_side(1 << 24, none) == 256
   expect deal((1 << 24) + 1, none, Dealing {}) fails TooFewColors {
