@@ -56,7 +56,7 @@ test "each shape has its exact outline at the sizes of real prints" {
   expect pixels_unlike_model(width, height, each(Shape.all)) == []
 }
 
-// Opening these would change the prints of kept commands. See the open question in NOTES.md.
+// Opening these would change the prints of kept commands.
 test "rounding closes some pixels whose centers are exactly on the rim of a ring's hole" {
   expect pixels_unlike_model(25, 25, :ring).map(at => "{at}").join(" ")
     == "9,8 15,8 8,9 16,9 8,15 16,15 9,16 15,16"

@@ -17,7 +17,7 @@ test "the bloom starts at the open pixel nearest the middle, unless it's told ot
   expect Plan(blank(), [point(6, 4), point(0, 0)]).starts == [point(6, 4), point(0, 0)]
 }
 
-// Moving the middle of an even side would change kept prints. See the open question in NOTES.md.
+// Moving the middle of an even side would change kept prints.
 test "the default start is nearest to the middle pixel, and the first such in reading order" {
   for width in 2..=24 {
     for height in 2..=24 {
