@@ -239,14 +239,17 @@ test "a picture that can't be saved exits with 3, and reports no success" with s
   })
 }
 
-test "a second run replaces its own pictures, and leaves the others" with scenarios {
+fn names_in(folder: Path) -> List<Text> {
+  main_host().run_function(() => io.list_names(folder) catch _ { panic("there's no such folder") })
+}
+
+test "a second run replaces the first one's pictures, whatever their count" with scenarios {
   with_tool(() => {
-    expect run_command("out --size 4x4 --stages 2").exit_code == 0
-    earlier = saved_colors("out/stage-1-of-2.ppm", 4, 4)
+    expect run_command("out --size 4x4 --stages 8").exit_code == 0
     expect run_command("out --size 3x2 --stages 1").exit_code == 0
     expect Set.of(saved_colors("out/bloom.ppm", 3, 2)).size == 6
     expect saved_colors("out/compromises.ppm", 3, 2).size == 6
-    expect saved_colors("out/stage-1-of-2.ppm", 4, 4) == earlier
+    expect names_in("out") == ["bloom.ppm", "compromises.ppm", "stage-1-of-1.ppm"]
   })
 }
 
