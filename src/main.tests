@@ -2,7 +2,9 @@
 import codec
 import file_details
 import sha256
-import server/scenarios { CommandResult, check_concurrent, main_host, read_file_bytes, run_command }
+import server/scenarios {
+  CommandResult, check_concurrent, main_host, read_file, read_file_bytes, run_command, write_file,
+}
 
 fn with_tool(scene: fn()) {
   scenarios.run(main, autostart: false, files: [("file", "not a folder")], scene)
@@ -253,8 +255,68 @@ test "a second run replaces the first one's pictures, whatever their count" with
   })
 }
 
+// The name and contents of each picture. A save that's killed may leave a hidden file, which isn't
+// one.
+fn pictures_in(folder: Path) -> Map<Text, List<u8>?> {
+  names = names_in(folder).filter(name => not name.starts_with("."))
+  Map.of(names, name => (name, read_file_bytes("{folder.display()}/{name}")))
+}
+
+// From ten stages up, their numbers are padded.
+const stage_counts = [0, 1, 3, 9, 10, 12]
+
+test "a run leaves the same pictures in a used folder as in a new one" with scenarios {
+  (earlier, later) = (each(stage_counts), each(stage_counts))
+  with_tool(() => {
+    expect run_command("used --size 3x3 --stages {earlier}").exit_code == 0
+    expect run_command("used --size 4x2 --stages {later}").exit_code == 0
+    expect run_command("new --size 4x2 --stages {later}").exit_code == 0
+    expect pictures_in("used") == pictures_in("new")
+  })
+}
+
+test "a run removes stray stages, and none of the artist's own files" with scenarios {
+  stages = ["stage-2-of-8.ppm", "stage-02-of-12.ppm", "stage-0000000007-of-1000000000.ppm"]
+  her_own = [
+    "notes.txt",
+    "stage-2-of-8-keep.ppm",
+    "stage-9-of-8.ppm",
+    "stage-0-of-8.ppm",
+    "stage-2-of-12.ppm",
+    "kept/stage-2-of-8.ppm",
+    "stage-3-of-8.ppm/stage-2-of-8.ppm",
+  ]
+
+  with_tool(() => {
+    main_host().run_function(() => {
+      for name in ["kept", "stage-3-of-8.ppm", "stage-4-of-8.ppm"] {
+        io.make_folders("out/{name}") catch _ { panic("the folder should be made") }
+      }
+    })
+
+    for name in stages { write_file("out/{name}", "old") }
+    for name in her_own { write_file("out/{name}", "mine") }
+    expect run_command("out --size 1x1 --stages 0")
+      == CommandResult { stdout: "Placed 1 of the 8 colors of a 2x2x2 cube.\n" }
+    for name in stages { expect not names_in("out").has(name) }
+    for name in her_own { expect read_file("out/{name}") == "mine" }
+    expect names_in("out/stage-4-of-8.ppm").is_empty()
+  })
+}
+
+test "a refused canvas or a bad command line removes nothing" with scenarios {
+  (options, exit_code) = each(("--wall 2,0:2,8", 1), ("--start 9,9", 1), ("--stages -1", 2))
+  with_tool(() => {
+    expect run_command("out --size 3x3 --stages 2").exit_code == 0
+    earlier = pictures_in("out")
+    expect run_command("out --size 9x9 {options}").exit_code == exit_code
+    expect pictures_in("out") == earlier
+  })
+}
+
 test "two runs into one folder at once leave the pictures of one or the other" with scenarios {
-  with_tool(() => check_concurrent("out --size 3x3 --stages 1", "out --size 4x2 --stages 1"))
+  other = "out --size 4x2 --stages {each(1, 2)}"
+  with_tool(() => check_concurrent("out --size 3x3 --stages 1", other))
 }
 
 test "pictures can be saved on a disk that has no locks" with scenarios {
@@ -277,23 +339,19 @@ test "a disk that fills up doesn't leave the last print's map beside the new pri
   })
 }
 
-fn pictures_in(folder: Str) -> List<List<u8>?> {
-  names = ["bloom", "stage-1-of-2", "stage-2-of-2", "compromises"]
-  names.map(name => read_file_bytes("{folder}/{name}.ppm"))
-}
-
 test "whatever stops a run, there's a whole print, and only its own stages and map" with scenarios {
+  earlier_stages = each(2, 3)
   with_tool(() => {
-    expect run_command("out --size 3x3 --stages 2").exit_code == 0
+    expect run_command("out --size 3x3 --stages {earlier_stages}").exit_code == 0
     expect run_command("undisturbed --size 4x2 --stages 2").exit_code == 0
     (earlier, later) = (pictures_in("out"), pictures_in("undisturbed"))
 
     result = simulate(() => run_command("out --size 4x2 --stages 2"))
     left = pictures_in("out")
     if result.exit_code == 0 { expect left == later }
-    its_own = if left[0] == later[0] { later } else { earlier }
-    expect left[0] == its_own[0]
-    for n, picture in left { expect picture is none or picture == its_own[n] }
+    its_own = if left.get("bloom.ppm") == later.get("bloom.ppm") { later } else { earlier }
+    expect left.has("bloom.ppm")
+    for name, picture in left { expect its_own.get(name) == some(picture) }
 
     expect run_command("out --size 4x2 --stages 2").exit_code == 0
     expect pictures_in("out") == later
@@ -302,6 +360,7 @@ test "whatever stops a run, there's a whole print, and only its own stages and m
 
 test "a write-protected picture stops a run before any picture is changed" with scenarios {
   name = each("bloom.ppm", "stage-1-of-2.ppm", "stage-2-of-2.ppm", "compromises.ppm")
+  stages = each(0, 2, 3)
   with_tool(() => {
     expect run_command("out --size 3x3 --stages 2").exit_code == 0
     earlier = pictures_in("out")
@@ -309,7 +368,7 @@ test "a write-protected picture stops a run before any picture is changed" with 
       file_details.chmod("out/{name}", 0o444) catch _ { panic("the picture should be there") }
     })
 
-    result = run_command("out --size 4x2 --stages 2")
+    result = run_command("out --size 4x2 --stages {stages}")
     expect result.exit_code == 3 and result.stderr.contains(name)
     expect pictures_in("out") == earlier
   })
