@@ -1,7 +1,7 @@
 # Notes
 
 ## Open questions about the spec
-- **Should an earlier run's other stages be removed?** After `--stages 8` and then a run with 3 into the same folder, the eight stay, though their print is gone. Removing them would keep the folder to one print, but would delete pictures that the run doesn't replace.
+- **Is a symbolic link with a stage's name a stage?** If it leads to a file or to nothing, the link is removed, and never what it leads to. One that leads to a subfolder stays. One that leads out of the folder can't be checked, so the run exits with 3 and changes no picture. Links could all count as the artist's own instead, but an animation would then pick them up.
 - **Should a report of walled-off areas name the default start too?** It doesn't, and giving any `--start` turns the default off. So an artist who gave none, and adds just the points that are suggested, is refused once more, for the middle area.
 
 ## Rules that must always hold
@@ -11,6 +11,7 @@
 4. Ties are settled the same way every time, so the same command gives me the same print, in later versions too.
 5. If I've walled off an area with no starting point, I'm told before any work begins.
 6. The stages and the map of compromises show how this very print grew.
+7. After a run that succeeds, every stage in my folder is of that print, and no file of my own has been removed.
 
 ## Other rules that an artist would notice
 - The cube is the smallest that has enough colors, and the seed picks which of them are left out.
@@ -27,6 +28,7 @@
 - If any pixel is closed, the paper's color isn't dealt. If none is, it may be, and in a stage that pixel then looks empty.
 - A canvas has at most 67,108,864 pixels, and no more of them may be open than there are colors.
 - A compromise is measured when its color is placed, and not against the neighbors that it ends up with. The map's glow is relative to that print's worst one.
-- Pictures of the same name in the folder are replaced, each as a whole, and nothing else there is removed. If one of them is write-protected, none is changed.
-- The stages and the map that will be replaced are removed before the print is saved, so a run that stops partway may leave some missing. The new ones get a new file's permissions.
+- A stage is a file directly in the folder, with a name that some run could have written, such as `stage-02-of-12.ppm` but not `stage-2-of-12.ppm` or `stage-9-of-8.ppm`. A subfolder stays whatever its name, and if it has the name of a picture that's to be saved, the run exits with 3.
+- The earlier map and stages, of any count, are removed before the print is saved, even with `--stages 0`. So a run that stops partway may leave some missing. The new ones get a new file's permissions.
+- The print is replaced as a whole. If it, the map or any stage is write-protected, the run exits with 3 and changes no picture. A refused canvas or a bad command line removes nothing.
 - Runs that share a folder take turns at saving, unless its disk has no locks. The last to save wins.

@@ -19,6 +19,9 @@ Each saves these in the folder that it names, and prints its five worst compromi
 | `stage-1-of-3.ppm`, … | The bloom at evenly spaced moments of its growth. |
 | `compromises.ppm` | A faint copy of the print, where poorer matches glow red, then yellow, then white. The five worst are ringed. |
 
+A run removes an earlier run's stages from the folder, however many there were. To keep one, rename
+it or move it to a subfolder.
+
 `--help` lists the options. The top left pixel is 0,0. The default 512x512 canvas holds a whole
 64x64x64 cube, and takes under a second. `--size 4096x4096` holds all 16,777,216 colors, and takes
 about 75 seconds and 600 MB.
@@ -59,8 +62,11 @@ they are.
 - A run that succeeds has saved the print, each stage and the map, all from the one bloom that it
   grew. Each is a PPM that has every pixel of its picture in its place. That their names differ, so
   that none replaces another, is only tested.
-- A run removes no file but the stages and the map that it's about to save. Before it removes or
-  saves any, it waits for the folder's lock, if the disk has locks.
+- Before a run saves any picture, it lists the folder and removes each file there that has a stage's
+  name. It removes nothing else but the map, and nothing once it has begun to save.
+- A name counts as a stage's exactly if a stage of some count would be saved under it
+  (src/stage_names.stet).
+- Before a run lists, removes or saves anything, it waits for the folder's lock, if the disk has locks.
 - Stage 1 of 3 has the first quarter of the colors, rounded down, just where the print has them, and
   paper elsewhere. The other stages, and other numbers of them, go the same way.
 - The compromises that are picked for the list and the rings are the five worst, or all of them if
@@ -75,8 +81,9 @@ at run time, where a failed check would stop the program.
   test/kept-prints.sh pin prints of every shape and order, and other tests pin the shuffle and the
   order of ties.
 - The shapes and the walls, which are compared pixel by pixel with models in exact arithmetic.
-- That a print is never left beside another's map, or another's stages of the same count: not by a
-  failing disk, a kill or a power cut, nor by two runs at once on a disk that has locks.
+- That a print is never left beside another's map or stages: not by a failing disk, a kill or a power
+  cut, nor by two runs at once on a disk that has locks.
+- Telling a file from a subfolder, a pipe or a link, and stopping at a write-protected picture.
 - That the default starting point is the nearest to the middle pixel.
 - That the cube is the smallest that will do, and the hue and lightness that the deck is sorted by.
 - The map's glow and its rings.

@@ -11,6 +11,7 @@ import ./growth { Placement }
 import ./pictures
 import ./plan { Plan, Refusal }
 import ./report
+import ./stage_names { is_stage_name, stage_name }
 
 const compromises_listed = 5
 
@@ -124,15 +125,30 @@ fn save_pictures(folder: Path, art: Artwork, stages: Size, worst: [Placement]) {
 
   // A run waits for its turn at the folder, if the disk has locks.
   claim before save(_, _) { has_waited_for_turn() }
+  claim before io.list_names(_) { has_waited_for_turn() }
   claim before io.remove(_, _) { has_waited_for_turn() }
 
-  // Nothing is removed but the stages and the map that are about to be replaced.
-  claim before io.remove(removed, _) {
-    removed == map_path(folder)
-      or any number in 1..=stages { removed == stage_path(folder, number, stages) }
+  // Every stage in the folder has gone before the first picture is saved.
+  claim before save(_, _) {
+    any io.list_names(listed) returned names {
+      listed == folder and every name in names {
+        if path_in(folder, name) returns path {
+          if is_stage_name(name) { io.remove(path) returned _ or was_no_file(path) }
+        }
+      }
+    }
   }
 
-  claim never uses files except [io.lock, io.open_to_write, io.remove, save]
+  // Nothing else is removed but the map, and nothing at all once saving has begun.
+  claim before io.remove(removed, _) {
+    removed == map_path(folder)
+      or (was_file(removed)
+        and any name: Text { is_stage_name(name) and removed == path_in(folder, name) })
+  }
+
+  claim before io.remove(_, _) { not save called }
+
+  claim never uses files except [io.lock, io.list_names, io.stat, io.open_to_write, io.remove, save]
 
   _turn = wait_for_turn(folder)
   remove_earlier_stages_and_map(folder, stages)
@@ -158,13 +174,54 @@ spec fn has_waited_for_turn() -> Bool {
 
 // If this run stopped partway, an earlier run's would pass for those of the new print.
 fn remove_earlier_stages_and_map(folder: Path, stages: Size) {
-  // Unlike a save, a removal wouldn't stop at a write-protected picture.
+  earlier = find_stages(folder)
+
+  // A removal wouldn't stop at a write-protected picture, and a save would stop too late.
   check_writable(print_path(folder))
   for number in 1..=stages { check_writable(stage_path(folder, number, stages)) }
   check_writable(map_path(folder))
+  for path in earlier { check_writable(path) }
 
-  for number in 1..=stages { io.remove(stage_path(folder, number, stages)) }
+  for done, path in earlier {
+    invariant every removed in earlier[..done] { io.remove(removed) returned _ }
+
+    io.remove(path)
+  }
+
   io.remove(map_path(folder))
+}
+
+fn find_stages(folder: Path) -> List<Path> {
+  var found = List<Path>()
+  names = io.list_names(folder)
+  for done, name in names {
+    invariant every path in found { was_file(path) }
+    invariant every path in found {
+      any seen: Text { is_stage_name(seen) and path == path_in(folder, seen) }
+    }
+
+    invariant every seen in names[..done] {
+      not is_stage_name(seen)
+        or was_no_file(path_in(folder, seen))
+        or found.has(path_in(folder, seen))
+    }
+
+    path = path_in(folder, name)
+    if is_stage_name(name) and is_file(io.stat(path)) { found.push(path) }
+  }
+
+  found
+}
+
+// A link counts as what it leads to, or as a file if it leads nowhere.
+fn is_file(stat: io.Stat?) -> Bool { stat is none or stat?.kind == :file }
+
+spec fn was_file(path: Path) -> Bool {
+  any io.stat(asked) returned stat { asked == path and is_file(stat) }
+}
+
+spec fn was_no_file(path: Path) -> Bool {
+  any io.stat(asked) returned stat { asked == path and not is_file(stat) }
 }
 
 fn check_writable(path: Path) {
@@ -175,13 +232,12 @@ spec fn was_saved(path: Path, picture: Grid<Color>) -> Bool {
   any io.save(saved, bytes, _) returned _ { saved == path and pictures.is_ppm_of(bytes, picture) }
 }
 
+fn path_in(folder: Path, name: Str) -> Path { "{folder}/{name}" }
 fn print_path(folder: Path) -> Path { "{folder}/bloom.ppm" }
 fn map_path(folder: Path) -> Path { "{folder}/compromises.ppm" }
 
-// The names sort in order, and the count keeps them apart from an earlier run's with more stages.
 fn stage_path(folder: Path, number: Int, count: Int) -> Path {
-  name = "stage-{number.zero_pad("{count}".size)}-of-{count}.ppm"
-  "{folder}/{name}"
+  path_in(folder, stage_name(number, count))
 }
 
 fn save(path: Path, picture: Grid<Color>) { io.save(path, pictures.ppm(picture)) }
