@@ -183,6 +183,31 @@ test "a canvas that can't be filled is refused, and nothing is saved" with scena
   })
 }
 
+test "a report of walled-off areas names the default start, if it was used" with scenarios {
+  with_tool(() => {
+    expect run_command("out --wall 100,0:100,511") == CommandResult {
+      exit_code: 1,
+      stderr: "bloom: a walled-off area of 50,688 pixels has no starting point, such as --start 0,0\n"
+        + "bloom: any --start takes the place of the default one, so also give --start 256,256\n",
+    }
+
+    // This wall covers the middle pixel.
+    command = "out --size 9x3 --paper #010203 --wall 4,0:4,2 --wall-width 1"
+    expect run_command(command).stderr.ends_with("so also give --start 3,1\n")
+    expect run_command("{command} --start 3,1")
+      == refused("a walled-off area of 12 pixels has no starting point, such as --start 5,0")
+    expect run_command("{command} --start 5,0 --start 3,1").stdout.lines() == [
+      "Placed 24 of the 27 colors of a 3x3x3 cube.",
+      "The worst compromises, ringed in compromises.ppm:",
+      "  #7f00ff at 6,0 was 240.4 from its neighbors' average",
+      "  #ff7fff at 1,1 was 232.4 from its neighbors' average",
+      "  #ff00ff at 3,2 was 228.4 from its neighbors' average",
+      "  #00ff00 at 1,0 was 220.4 from its neighbors' average",
+      "  #0000ff at 8,0 was 201.4 from its neighbors' average",
+    ]
+  })
+}
+
 // Rooms are one pixel wide, with a wall between each and the next.
 test "every wall and starting point counts, and every area without one is named" with scenarios {
   started = each(1..=9)
