@@ -208,6 +208,30 @@ test "a report of walled-off areas names the default start, if it was used" with
   })
 }
 
+test "adding every --start that a report names is enough" with scenarios {
+  shape = each(Shape.all)
+  walls = each(
+    "--wall 2,0:2,8",
+    "--wall 4,0:4,8 --wall 0,4:8,4",
+    "--wall 0,3:8,5 --wall 0,5:8,2 --wall 7,0:7,8",
+  )
+  starts = each("", "--start 5,1", "--start 5,1 --start 3,1")
+  with_tool(() => {
+    var command = "out --size 9x9 --shape {shape.name} --wall-width 1 {walls} {starts}"
+    refusal = run_command(command)
+    expect refusal.exit_code == 1 and refusal.stderr.contains("walled-off")
+
+    words = refusal.stderr.words().list()
+    for n, word in words {
+      if word == "--start" and Point.read(words[n + 1]) is some(at) { command.add(" --start {at}") }
+    }
+
+    result = run_command(command)
+    expect result.stderr == "" and result.exit_code == 0
+    expect refusal.stderr.contains("default") == starts.is_empty()
+  })
+}
+
 // Rooms are one pixel wide, with a wall between each and the next.
 test "every wall and starting point counts, and every area without one is named" with scenarios {
   started = each(1..=9)

@@ -38,6 +38,18 @@ spec fn Refusal.is_true_of(self, canvas: Canvas, starts: [Point]) -> Bool {
   }
 }
 
+// The starting points that the artist is told to add.
+spec fn Refusal.advice(self) -> [Point] {
+  :walled_off(areas) = self else return []
+  areas.map(area => area.first)
+}
+
+spec fn can_fill(canvas: Canvas, starts: [Point]) -> Bool {
+  starts.size > 0 and are_usable(canvas, starts) and every at: Point {
+    if canvas.is_open(at) { can_reach(canvas, starts, at) }
+  }
+}
+
 pub fn Plan.new(take canvas: Canvas, chosen: [Point]) -> Plan {
   claim if succeeds {
     result.canvas == canvas and result.starts == starting_points(canvas, chosen)
@@ -45,6 +57,13 @@ pub fn Plan.new(take canvas: Canvas, chosen: [Point]) -> Plan {
 
   // Every refusal is for a true reason, so a canvas that can be filled is accepted.
   claim if fails reason { reason.is_true_of(canvas, starting_points(canvas, chosen)) }
+  claim succeeds == can_fill(canvas, starting_points(canvas, chosen))
+
+  // An artist who follows the advice isn't refused again.
+  claim if fails reason {
+    if reason is :walled_off(_) { can_fill(canvas, chosen + reason.advice()) }
+  }
+
   claim never panics
   claim terminates
 
