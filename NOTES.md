@@ -2,7 +2,6 @@
 
 ## Open questions about the spec
 - **Is a symbolic link with a stage's name a stage?** If it leads to a file or to nothing, the link is removed, and never what it leads to. One that leads to a subfolder stays. One that leads out of the folder can't be checked, so the run exits with 3 and changes no picture. Links could all count as the artist's own instead, but an animation would then pick them up.
-- **Should a report of walled-off areas name the default start too?** It doesn't, and giving any `--start` turns the default off. So an artist who gave none, and adds just the points that are suggested, is refused once more, for the middle area.
 
 ## Rules that must always hold
 1. No two open pixels of my print share a color, and every dealt color is there.
@@ -12,6 +11,7 @@
 5. If I've walled off an area with no starting point, I'm told before any work begins.
 6. The stages and the map of compromises show how this very print grew.
 7. After a run that succeeds, every stage in my folder is of that print, and no file of my own has been removed.
+8. If I add every `--start` that a report of walled-off areas names, and change nothing else, I'm not refused for a walled-off area or a starting point.
 
 ## Other rules that an artist would notice
 - The cube is the smallest that has enough colors, and the seed picks which of them are left out.

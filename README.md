@@ -30,8 +30,9 @@ A canvas that can't be filled is refused before anything is grown or saved, with
 
     $ tmp/bloom tmp/split --wall 100,0:100,511
     bloom: a walled-off area of 50,688 pixels has no starting point, such as --start 0,0
+    bloom: any --start takes the place of the default one, so also give --start 256,256
 
-Any `--start` takes the place of the default one in the middle, so that canvas needs two.
+The last line is there only if the command had no `--start`.
 
 A bad command line exits with 2, and a picture that can't be saved with 3. If the pictures are saved
 but the list can't be printed, the code is 101, or 141 for a closed pipe.
@@ -45,6 +46,8 @@ they are.
   starting point. Until then no color is dealt and no file is touched.
 - Every refusal of a canvas or a starting point is true. One for walled-off areas lists each area
   that's really cut off, once and with its size, and no other.
+- With the starting points that such a refusal names added to the artist's own, the canvas passes this
+  check. Printing them is only tested.
 - That check always comes to an answer.
 
 **The print** (src/artwork.stet and src/deck.stet, in the words of src/rules.stet)

@@ -74,12 +74,10 @@ fn model_miss(levels: [u8], level: u8) -> Int {
 // Adds a starting point to each area that's reported as walled off.
 fn plan_for_every_area(canvas: Canvas) -> Plan? {
   Plan(canvas, []) catch refusal {
-    :walled_off(areas) = refusal else return none
-    firsts = areas.map(area => area.first)
-    Plan(canvas, firsts) catch again {
-      :walled_off([middle]) = again else panic("only the middle area should be left")
-      Plan(canvas, firsts + [middle.first]) catch _ { panic("every area has a starting point") }
-    }
+    :walled_off(areas, default_start) = refusal else return none
+    middle = default_start else panic("no starting point was chosen")
+    starts = areas.map(area => area.first) + [middle]
+    Plan(canvas, starts) catch _ { panic("every area has a starting point") }
   }
 }
 

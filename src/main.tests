@@ -166,7 +166,8 @@ test "a canvas that can't be filled is refused, and nothing is saved" with scena
       == CommandResult {
         exit_code: 1,
         stderr: "bloom: a walled-off area of 18 pixels has no starting point, such as --start 0,0\n"
-          + "bloom: a walled-off area of 1 pixel has no starting point, such as --start 8,8\n",
+          + "bloom: a walled-off area of 1 pixel has no starting point, such as --start 8,8\n"
+          + "bloom: any --start takes the place of the default one, so also give --start 4,4\n",
       }
 
     expect run_command("out --size 1x1 --shape ring")

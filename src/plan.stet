@@ -26,7 +26,7 @@ pub type Refusal =
   | start_off_canvas(Point)
   | start_not_open(Point)
   | start_repeated(Point)
-  | walled_off(List<Area>)
+  | walled_off(areas: List<Area>, default_start: Point?)  // There's no default if any was chosen.
 
 spec fn Refusal.is_true_of(self, canvas: Canvas, starts: [Point]) -> Bool {
   match self {
@@ -34,14 +34,15 @@ spec fn Refusal.is_true_of(self, canvas: Canvas, starts: [Point]) -> Bool {
     :start_off_canvas(at) => starts.has(at) and not canvas.open.size.contains(at)
     :start_not_open(at) => starts.has(at) and not canvas.is_open(at)
     :start_repeated(at) => any n, start in starts { start == at and starts[..n].has(at) }
-    :walled_off(areas) => areas.size > 0 and are_walled_off(canvas, starts, areas)
+    :walled_off(areas, _) => areas.size > 0 and are_walled_off(canvas, starts, areas)
   }
 }
 
 // The starting points that the artist is told to add.
 spec fn Refusal.advice(self) -> [Point] {
-  :walled_off(areas) = self else return []
-  areas.map(area => area.first)
+  :walled_off(areas, default_start) = self else return []
+  firsts = areas.map(area => area.first)
+  if default_start is some(start) { firsts + [start] } else { firsts }
 }
 
 spec fn can_fill(canvas: Canvas, starts: [Point]) -> Bool {
@@ -61,7 +62,7 @@ pub fn Plan.new(take canvas: Canvas, chosen: [Point]) -> Plan {
 
   // An artist who follows the advice isn't refused again.
   claim if fails reason {
-    if reason is :walled_off(_) { can_fill(canvas, chosen + reason.advice()) }
+    if reason is :walled_off(_, _) { can_fill(canvas, chosen + reason.advice()) }
   }
 
   claim never panics
@@ -71,7 +72,12 @@ pub fn Plan.new(take canvas: Canvas, chosen: [Point]) -> Plan {
   if starts.is_empty() { fail Refusal.nothing_open }
   check_starts(canvas, starts)
   areas = walled_off_areas(canvas, starts)
-  if not areas.is_empty() { fail Refusal.walled_off(areas) }
+  if not areas.is_empty() {
+    default_start: Point? = if chosen.is_empty() { starts[0] } else { none }
+    proof first_pixels_complete_the_starts(canvas, starts, areas)
+    fail Refusal.walled_off(areas, default_start)
+  }
+
   Plan { canvas, starts }
 }
 

@@ -46,17 +46,23 @@ test "a canvas that's all wall is refused" {
 
 test "every walled-off area without a starting point is reported" {
   three_rooms = walled([(1, 0), (1, 9), (4, 9), (4, 0)])
-  expect Plan(three_rooms, []) fails Refusal.walled_off([area(0, 0, 5), area(5, 0, 10)])
-  expect Plan(three_rooms, [point(0, 4), point(6, 0)]) fails Refusal.walled_off([area(2, 0, 10)])
+  expect Plan(three_rooms, []) fails Refusal.walled_off(
+    [area(0, 0, 5), area(5, 0, 10)],
+    point(3, 2),
+  )
+  expect Plan(three_rooms, [point(0, 4), point(6, 0)]) fails Refusal.walled_off(
+    [area(2, 0, 10)],
+    none,
+  )
   expect Plan(three_rooms, [point(0, 4), point(6, 0), point(2, 2)]).starts.size == 3
 }
 
 test "a gap of one pixel lets the bloom through, and a thin, slanted wall doesn't" {
   expect Plan(walled([(1, 0), (1, 3)]), []).starts.size == 1
-  expect Plan(walled([(0, 0), (4, 4)]), []) fails Refusal.walled_off([area(0, 1, 10)])
+  expect Plan(walled([(0, 0), (4, 4)]), []) fails Refusal.walled_off([area(0, 1, 10)], point(3, 2))
 }
 
 test "a wall from top to bottom holds at any slant" {
   canvas = walled([(each(1..6), 0), (each(1..6), 4)])
-  expect Plan(canvas, [point(0, 0)]) fails Refusal.walled_off([_])
+  expect Plan(canvas, [point(0, 0)]) fails Refusal.walled_off([_], none)
 }

@@ -1,8 +1,9 @@
 // What the command tells the artist.
 import ./compromises
 import ./deck { Deck, TooFewColors }
+import ./grid { Point }
 import ./growth { Placement }
-import ./plan { Refusal }
+import ./plan { Area, Refusal }
 
 pub fn dealt(deck: Deck) -> Text {
   cube = "{deck.side}x{deck.side}x{deck.side} cube"
@@ -33,11 +34,21 @@ pub fn refusal(reason: Refusal) -> List<Text> {
     :start_off_canvas(at) => ["the starting point {at} is off the canvas"]
     :start_not_open(at) => ["the starting point {at} is on a wall or outside the shape"]
     :start_repeated(at) => ["the starting point {at} is given twice"]
-    :walled_off(areas) => areas.map(area => {
-      pixels = area.pixels.with_noun("pixel", "pixels")
-      "a walled-off area of {pixels} has no starting point, such as --start {area.first}"
-    })
+    :walled_off(areas, default_start) => walled_off(areas, default_start)
   }
+}
+
+fn walled_off(areas: [Area], default_start: Point?) -> List<Text> {
+  var lines = areas.map(area => {
+    pixels = area.pixels.with_noun("pixel", "pixels")
+    "a walled-off area of {pixels} has no starting point, such as --start {area.first}"
+  })
+
+  if default_start is some(at) {
+    lines.push("any --start takes the place of the default one, so also give --start {at}")
+  }
+
+  lines
 }
 
 pub fn shortage(problem: TooFewColors) -> Text {

@@ -49,3 +49,15 @@ proof fn pixels_are_limited(canvas: Canvas, pixels: [Point]) {
 
   pigeonhole_in_range(pixels, at => canvas.open.size.position(at), 0, grid.max_pixels)
 }
+
+proof fn first_pixels_complete_the_starts(canvas: Canvas, starts: [Point], areas: [Area]) {
+  require starts.size > 0, are_usable(canvas, starts), are_walled_off(canvas, starts, areas)
+  claim can_fill(canvas, starts + areas.map(area => area.first))
+  claim can_fill(canvas, areas.map(area => area.first) + starts)
+
+  prove every at: Point {
+    if canvas.is_open(at) { is_joined(canvas, at, at) }
+  } by {
+    routes.joined_to_itself(canvas, at)
+  }
+}
