@@ -34,6 +34,30 @@ test "a print holds the whole cube" with scenarios {
   })
 }
 
+test "the caption says an 8x8x8 cube, and an 11x11x11 one" with scenarios {
+  with_tool(() => {
+    expect run_command("out --size 32x16 --paper #010203").stdout.lines() == [
+      "Placed all 512 colors of an 8x8x8 cube.",
+      "The worst compromises, ringed in compromises.ppm:",
+      "  #ff0024 at 8,8 was 259.4 from its neighbors' average",
+      "  #ff2448 at 6,10 was 253.3 from its neighbors' average",
+      "  #da0024 at 7,9 was 236.0 from its neighbors' average",
+      "  #b60024 at 5,11 was 234.9 from its neighbors' average",
+      "  #6d00ff at 17,11 was 220.0 from its neighbors' average",
+    ]
+
+    expect run_command("out --size 32x32 --paper #010203").stdout.lines() == [
+      "Placed 1,024 of the 1,331 colors of an 11x11x11 cube.",
+      "The worst compromises, ringed in compromises.ppm:",
+      "  #ff0019 at 13,31 was 345.5 from its neighbors' average",
+      "  #e50019 at 12,29 was 300.4 from its neighbors' average",
+      "  #ff1933 at 0,28 was 297.3 from its neighbors' average",
+      "  #ff0033 at 5,7 was 265.6 from its neighbors' average",
+      "  #e50033 at 6,0 was 257.6 from its neighbors' average",
+    ]
+  })
+}
+
 test "the paper shows on walls, and nowhere else" with scenarios {
   with_tool(() => {
     result = run_command(
