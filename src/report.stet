@@ -1,18 +1,20 @@
 // What the command tells the artist.
 import ./compromises
-import ./deck { Deck, TooFewColors }
+import ./deck { Deck, Side, TooFewColors }
 import ./grid { Point }
 import ./growth { Placement }
 import ./plan { Area, Refusal }
 
-pub fn dealt(deck: Deck) -> Text {
-  cube = "{deck.side}x{deck.side}x{deck.side} cube"
-  in_cube = deck.side.pow(3)
-  if deck.colors.size == in_cube {
-    return "Placed all {in_cube.with_commas()} colors of a {cube}."
+pub fn dealt(deck: Deck) -> Text { caption(deck.colors.size, deck.side) }
+
+fn caption(placed: Size, side: Side) -> Text {
+  cube = "a {side}x{side}x{side} cube"
+  in_cube = side.pow(3)
+  if placed == in_cube {
+    return "Placed all {in_cube.with_commas()} colors of {cube}."
   }
 
-  "Placed {deck.colors.size.with_commas()} of the {in_cube.with_commas()} colors of a {cube}."
+  "Placed {placed.with_commas()} of the {in_cube.with_commas()} colors of {cube}."
 }
 
 pub fn worst(placements: [Placement]) -> List<Text> {
