@@ -15,6 +15,7 @@
 
 ## Other rules that an artist would notice
 - The cube is the smallest that has enough colors, and the seed picks which of them are left out.
+- The caption has "an" before a cube whose side is 8, 11, 18 or 80 to 89, and "a" before the rest.
 - A pixel's neighbors are the eight around it, except that two which touch only at a corner aren't neighbors if both pixels beside that corner are closed. So a wall one pixel thick holds at any slant.
 - A match is the straight-line distance in RGB from the color to the average of the pixel's painted neighbors. That average is first rounded to the nearest color, with halves going up.
 - A tie goes to the earlier pixel in one fixed, scrambled order of positions, which doesn't depend on the seed.

@@ -90,7 +90,8 @@ at run time, where a failed check would stop the program.
 - That the default starting point is the nearest to the middle pixel.
 - That the cube is the smallest that will do, and the hue and lightness that the deck is sorted by.
 - The map's glow and its rings.
-- The command line, the files' names, the exit codes, and how refusals and compromises are printed.
+- The command line, the files' names, the exit codes, and how the caption, refusals and compromises
+  are printed.
 
 Small blooms are also compared, placement by placement, with a model that has no index.
 slow/whole-cube.sh counts the colors in a 4096x4096 print, and pins it.

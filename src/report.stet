@@ -8,7 +8,8 @@ import ./plan { Area, Refusal }
 pub fn dealt(deck: Deck) -> Text { caption(deck.colors.size, deck.side) }
 
 fn caption(placed: Size, side: Side) -> Text {
-  cube = "a {side}x{side}x{side} cube"
+  article = if side is 8 | 11 | 18 | 80..=89 { "an" } else { "a" }
+  cube = "{article} {side}x{side}x{side} cube"
   in_cube = side.pow(3)
   if placed == in_cube {
     return "Placed all {in_cube.with_commas()} colors of {cube}."
