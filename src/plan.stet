@@ -227,6 +227,7 @@ fn flood(canvas: Canvas, from: Point, edit unreached: Grid<Bool>) -> Int {
       }
 
       if canvas.neighbor(at, step) is some(next) and unreached.get(next) {
+        // A step leads to a neighbor, so the route to `at` goes on to `next`.
         proof rules.steps_find_each_neighbor_once(canvas, at, next)
         proof routes.joined_to_neighbor(canvas, from, at, next)
         unreached.set(next, false)
