@@ -1,5 +1,6 @@
 // Which pixels are open for painting, and which of them touch.
 import ./grid { Dimensions, Grid, Length, Point, point }
+import ./stencil { Stencil }
 
 pub type Shape = rectangle | oval | ring | diamond
 
@@ -47,6 +48,15 @@ fn Shape.covers(self, x: F64, y: F64) -> Bool {
     :oval => x * x + y * y <= 1.0
     :ring => ring_hole_radius * ring_hole_radius <= x * x + y * y <= 1.0
     :diamond => x.abs() + y.abs() <= 1.0
+  }
+}
+
+pub fn Canvas.add_stencil(edit self, cutout: Stencil) {
+  size = @open.size
+  for y in 0..size.height {
+    for x in 0..size.width {
+      if not cutout.leaves_open(size, point(x, y)) { @open.set(point(x, y), false) }
+    }
   }
 }
 

@@ -8,32 +8,38 @@ import ./compromises
 import ./deck { Dealing, Degrees, Order, TooFewColors }
 import ./grid { Dimensions, Grid, Length, Point }
 import ./growth { Placement }
+import ./netpbm { Flaw }
 import ./pictures
 import ./plan { Plan, Refusal }
 import ./report
 import ./stage_names { is_stage_name, stage_name }
+import ./stencil { BadStencil, Problem, Stencil }
 
 const compromises_listed = 5
+const default_size = Dimensions { width: 512, height: 512 }
 
 // Grows a print in which no two pixels share a color, and saves it in FOLDER.
 data Options {
-  folder: cli.File,  // where to save the pictures
-  size: Dimensions = Dimensions { width: 512, height: 512 },  // the canvas, in pixels
-  shape: Shape = :rectangle,  // the part of the canvas to fill
-  starts: List<Point>,  // a starting point, or the middle if there's none
-  walls: List<Wall>,  // a wall through these points
-  wall_width: Length = 3,  // how thick the walls are
-  order: Order = :hue,  // how the colors are dealt
-  first_hue: Degrees = 0,  // where --order hue begins: 0 is red, 120 green and 240 blue
-  seed: Int = 1,  // another seed gives another print
+  folder: cli.File,             // where to save the pictures
+  size: Dimensions?,            // the canvas, in pixels (default: the stencil's size, or 512x512)
+  shape: Shape = :rectangle,    // the part of the canvas to fill
+  stencil: cli.File?,           // a PBM, PGM or PPM: the bloom grows where it's dark
+  invert: Bool,                 // grow where the stencil is light instead
+  starts: List<Point>,          // a starting point, or the middle if there's none
+  walls: List<Wall>,            // a wall through these points
+  wall_width: Length = 3,       // how thick the walls are
+  order: Order = :hue,          // how the colors are dealt
+  first_hue: Degrees = 0,       // where --order hue begins: 0 is red, 120 green and 240 blue
+  seed: Int = 1,                // another seed gives another print
   paper: Color = rgb(0, 0, 0),  // the color of walls, and around the shape
-  stages: Size = 3,  // how many pictures of the unfinished bloom to save
-}
+  stages: Size = 3,             // how many pictures of the unfinished bloom to save
+} where stencil is not none or not invert, "--invert needs --stencil"
 
 Options is cli.Cli {
   folder as "FOLDER",
   size as "--size WxH",
   shape as "--shape",
+  stencil as "--stencil FILE",
   starts as "--start X,Y",
   walls as "--wall X,Y:X,Y",
   order as "--order",
@@ -45,7 +51,7 @@ claim before deck.deal(_, _, _) { Plan.new returned _ }
 claim before io.make_folders(_, _) { Plan.new returned _ and deck.deal returned _ }
 claim before save(_, _) { artwork.make returned _ }
 claim before save_pictures(_, _, _, _) { artwork.make returned _ }
-claim never uses files except [io.make_folders, save_pictures]
+claim never uses files except [netpbm.read_dark_pixels, io.make_folders, save_pictures]
 
 fn run(options: Options) {
   // The plan has the artist's starting points, and the deck is dealt for it as she chose.
@@ -84,8 +90,7 @@ fn run(options: Options) {
   claim if succeeds { save_pictures returned _ }
   claim never uses save except [save_pictures]
 
-  var canvas = Canvas(options.size, options.shape)
-  for wall in options.walls { canvas.add_wall(wall, options.wall_width) }
+  canvas = lay_out(options, load_stencil(options))
   plan = Plan(canvas, options.starts)
 
   reserved: Color? = if plan.canvas.does_paper_show() { options.paper } else { none }
@@ -102,6 +107,27 @@ fn run(options: Options) {
 
   Console.print(report.dealt(dealt))
   for line in report.worst(worst) { Console.print(line) }
+}
+
+fn load_stencil(options: Options) -> Stencil? {
+  file = try options.stencil
+  dark = netpbm.read_dark_pixels(file.path()) catch failure {
+    problem: Problem = match failure {
+      Flaw(flaw) => :flawed(flaw)
+      io.Error(e) => :unreadable(e.reason)
+    }
+
+    fail BadStencil { file_name: file.text(), problem }
+  }
+
+  Stencil { dark, is_inverted: options.invert }
+}
+
+fn lay_out(options: Options, cutout: Stencil?) -> Canvas {
+  var canvas = Canvas(options.size else cutout?.dark.size else default_size, options.shape)
+  for wall in options.walls { canvas.add_wall(wall, options.wall_width) }
+  if cutout is some(given) { canvas.add_stencil(given) }
+  canvas
 }
 
 spec fn are_the_worst(listed: [Placement], art: Artwork) -> Bool {
@@ -251,6 +277,7 @@ fn main() -> u8 {
   options = cli.read<Options>("bloom") catch e { return cli.report(e) }
   run(options) catch failure {
     return match failure {
+      BadStencil(refused) => refuse([report.bad_stencil(refused)])
       Refusal(reason) => refuse(report.refusal(reason))
       TooFewColors(problem) => refuse([report.shortage(problem)])
       io.Error(e) => io.report(3, "bloom: {e}")

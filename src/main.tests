@@ -447,3 +447,111 @@ test "a write-protected picture stops a run before any picture is changed" with 
     expect pictures_in("out") == earlier
   })
 }
+
+const word_oi = "P1\n# the word Oi\n5 5\n11101\n10100\n10101\n10101\n11101\n"
+
+// The rows of the print, with # for a color and . for black paper.
+fn painted(width: Int, height: Int) -> Text {
+  colors = saved_colors("out/bloom.ppm", width, height)
+  marks = colors.map(color => if color == rgb(0, 0, 0) { "." } else { "#" })
+  marks.chunks(width).map(row => row.join("")).join(" ")
+}
+
+test "the bloom grows where the stencil is dark, or light if it's inverted" with scenarios {
+  with_tool(() => {
+    write_file(
+      "tones.ppm",
+      "P3\n5\n1\n1000\n1000 0 0 500 500 499 1000 0 1000 500 500 500 0 1000 0\n",
+    )
+    expect run_command("out --stencil tones.ppm").exit_code == 0
+    expect painted(5, 1) == "###.."
+
+    expect run_command("out --stencil tones.ppm --invert").stdout.lines() == [
+      "Placed 2 of the 8 colors of a 2x2x2 cube.",
+      "The worst compromises, ringed in compromises.ppm:",
+      "  #ff00ff at 4,0 was 255.0 from its neighbors' average",
+    ]
+
+    expect painted(5, 1) == "...##"
+    for name in ["stage-1-of-3", "compromises"] { _ = saved_colors("out/{name}.ppm", 5, 1) }
+  })
+}
+
+test "a stencil stretches to the canvas, where the shape and walls still close pixels"
+    with scenarios {
+  with_tool(() => {
+    write_file("l.pbm", "P1 2 2  10 11")
+    expect run_command("out --stencil l.pbm --size 5x3").exit_code == 0
+    expect painted(5, 3) == "##... ##### #####"
+
+    options = "--size 5x5 --shape diamond --wall 0,4:4,4 --wall-width 1 --start 4,2"
+    expect run_command("out --stencil l.pbm {options}").exit_code == 0
+    expect painted(5, 5) == "..... .#... ##### .###. ....."
+
+    // The default size counts too, once it's typed.
+    expect run_command("out --stencil l.pbm --size 512x512 --start 256,255")
+      == refused("the starting point 256,255 is on a wall or outside the shape")
+  })
+}
+
+test "a stencil of a stock shape gives that shape's pictures" with scenarios {
+  (shape, rows) =
+    each(("rectangle", "111 111 111"), ("ring", "111 101 111"), ("diamond", "010 111 010"))
+  with_tool(() => {
+    write_file("shape.pbm", "P1 3 3 {rows}")
+    expect run_command("a --stencil shape.pbm") == run_command("b --size 3x3 --shape {shape}")
+    expect pictures_in("a") == pictures_in("b")
+  })
+}
+
+test "what a stencil closes counts as outside the shape in a refusal" with scenarios {
+  with_tool(() => {
+    write_file("blank.pbm", "P1 2 1  00")
+    expect run_command("out --stencil blank.pbm")
+      == refused("the shape and walls leave no pixel open")
+
+    write_file("corners.pbm", "P1 2 2  10 01")
+    expect run_command("out --stencil corners.pbm").stderr.contains("a walled-off area of 1 pixel")
+  })
+}
+
+test "a bad stencil is named with what's wrong, and nothing is touched" with scenarios {
+  (contents, complaint) = each(
+    ("<svg/>", "isn't a PBM, PGM or PPM picture"),
+    ("P1 1 1 x", "isn't a PBM, PGM or PPM picture: it has something else where a number belongs"),
+    ("P5\n4 2\n255\nAAAAA", "is cut short"),
+    ("P1 0 0\n", "has no pixels"),
+    ("P4 8193 8192\n", "has more than 67,108,864 pixels"),
+    ("P2 1 1 0 0", "has a maximum value that isn't from 1 to 65535"),
+    ("P2 3 1 9  10 0 0", "has a value above its maximum of 9"),
+  )
+  with_tool(() => {
+    write_file("short.pgm", contents)
+    expect run_command("out --size 2x2").exit_code == 0
+    earlier = pictures_in("out")
+    for words in ["out", "new --size 1x1"] {
+      expect run_command("{words} --stencil short.pgm")
+        == refused("the stencil \"short.pgm\" {complaint}")
+    }
+
+    expect pictures_in("out") == earlier and not names_in(".").has("new")
+  })
+}
+
+test "a stencil that can't be read exits with 1" with scenarios {
+  with_tool(() => {
+    expect run_command("out --stencil gone.pbm")
+      == refused("the stencil \"gone.pbm\" can't be read: no such file or folder")
+    expect run_command("folder --size 1x1").exit_code == 0
+    expect run_command("out --stencil folder")
+      == refused("the stencil \"folder\" can't be read: it's a folder")
+    expect not names_in(".").has("out")
+  })
+}
+
+test "--invert without a stencil is a bad command line" with scenarios {
+  with_tool(() => {
+    result = run_command("out --size 2x2 --invert")
+    expect result.exit_code == 2 and result.stderr.contains("--invert needs --stencil")
+  })
+}

@@ -3,7 +3,9 @@ import ./compromises
 import ./deck { Deck, Side, TooFewColors }
 import ./grid { Point }
 import ./growth { Placement }
+import ./netpbm { Flaw }
 import ./plan { Area, Refusal }
+import ./stencil { BadStencil }
 
 pub fn dealt(deck: Deck) -> Text { caption(deck.colors.size, deck.side) }
 
@@ -57,4 +59,25 @@ fn walled_off(areas: [Area], default_start: Point?) -> List<Text> {
 pub fn shortage(problem: TooFewColors) -> Text {
   (wanted, available) = (problem.wanted.with_commas(), problem.available.with_commas())
   "{wanted} pixels are open, but there are only {available} colors to deal"
+}
+
+pub fn bad_stencil(refused: BadStencil) -> Text {
+  what_is_wrong = match refused.problem {
+    :unreadable(reason) => "can't be read: {reason}"
+    :flawed(flaw) => describe(flaw)
+  }
+
+  "the stencil \"{refused.file_name}\" {what_is_wrong}"
+}
+
+fn describe(flaw: Flaw) -> Text {
+  match flaw {
+    :not_a_picture => "isn't a PBM, PGM or PPM picture"
+    :not_a_number => "isn't a PBM, PGM or PPM picture: it has something else where a number belongs"
+    :cut_short => "is cut short"
+    :no_pixels => "has no pixels"
+    :too_many_pixels => "has more than {grid.max_pixels.with_commas()} pixels"
+    :bad_maximum => "has a maximum value that isn't from 1 to 65535"
+    :above_maximum(maximum) => "has a value above its maximum of {maximum}"
+  }
 }
