@@ -1,5 +1,7 @@
 // The command: reads the artist's choices, grows the bloom and saves the pictures.
 import cli
+import file_details
+import file_trees
 import io
 import ./artwork { Artwork }
 import ./canvas { Canvas, Shape, Wall }
@@ -51,7 +53,7 @@ claim before deck.deal(_, _, _) { Plan.new returned _ }
 claim before io.make_folders(_, _) { Plan.new returned _ and deck.deal returned _ }
 claim before save(_, _) { artwork.make returned _ }
 claim before save_pictures(_, _, _, _) { artwork.make returned _ }
-claim never uses files except [netpbm.read_dark_pixels, io.make_folders, save_pictures]
+claim never uses files except [netpbm.read_dark_pixels, would_lose, io.make_folders, save_pictures]
 
 fn run(options: Options) {
   // The plan has the artist's starting points, and the deck is dealt for it as she chose.
@@ -120,8 +122,38 @@ fn load_stencil(options: Options) -> Stencil? {
     fail BadStencil { file_name: file.text(), problem }
   }
 
+  if would_lose(file.path(), options.folder.path()) {
+    fail BadStencil { file_name: file.text(), problem: :in_the_way }
+  }
+
   Stencil { dark, is_inverted: options.invert }
 }
+
+// Whether saving the pictures in `folder` would replace or remove `file`.
+fn would_lose(file: Path, folder: Path) -> Bool {
+  claim never uses files except [files.read, io.lock]
+
+  if io.stat(folder)?.kind != :folder { return false }
+
+  // While another run saves, a picture may be missing, or be replaced between two looks at it.
+  _turn = wait_for_turn(folder)
+  if leads_to_same_place(file, print_path(folder)) { return true }
+
+  // A save also clears away the hidden files that a killed one left.
+  leftovers = io.list_names(folder).filter(name => file_trees.is_unfinished(name))
+  removed = find_stages(folder) + [map_path(folder)] + leftovers.map(name => path_in(folder, name))
+
+  // Removing a link spares what it leads to, but `file` may be that link, or lead through it.
+  removed.any(path => leads_to_same_place(file, path) and (is_link(file) or not is_link(path)))
+}
+
+// A hard link is a place of its own, since it keeps its contents when another is replaced.
+fn leads_to_same_place(one: Path, other: Path) -> Bool {
+  io.is_same_file(one, other)
+    and (file_details.metadata(one, follow: true)?.links == 1 or io.is_within(one, other))
+}
+
+fn is_link(path: Path) -> Bool { file_details.metadata(path, follow: false)?.kind == :link }
 
 fn lay_out(options: Options, cutout: Stencil?) -> Canvas {
   var canvas = Canvas(options.size else cutout?.dark.size else default_size, options.shape)

@@ -555,3 +555,54 @@ test "--invert without a stencil is a bad command line" with scenarios {
     expect result.exit_code == 2 and result.stderr.contains("--invert needs --stencil")
   })
 }
+
+fn in_the_way(path: Str) -> CommandResult {
+  advice = "so copy it or choose another folder"
+  refused("the stencil \"{path}\" would be replaced or removed by this run, {advice}")
+}
+
+const one_dark_pixel = "P3\n1 1\n255\n0 0 0\n"
+
+test "a stencil that the run would replace or remove is refused, however it's written"
+    with scenarios {
+  name = each("bloom.ppm", "compromises.ppm", "stage-1-of-3.ppm", "stage-2-of-8.ppm")
+  with_tool(() => {
+    expect run_command("out/kept --size 1x1").exit_code == 0
+    write_file("out/{name}", one_dark_pixel)
+    for folder in ["out", "./out/", "out/kept/.."] {
+      for way in ["out", "./out", "out/.", "out/", "out/kept/.."] {
+        expect run_command("{folder} --stencil {way}/{name}") == in_the_way("{way}/{name}")
+      }
+    }
+
+    expect read_file("out/{name}") == one_dark_pixel and names_in("out").size == 2
+  })
+}
+
+test "any other stencil is used and left as it was, even in the folder" with scenarios {
+  path = each("out/mine.ppm", "out/stage-9-of-8.ppm", "out/kept/stage-1-of-3.ppm", "bloom.ppm")
+  with_tool(() => {
+    for folder in ["out", "out/kept"] { expect run_command("{folder} --size 2x2").exit_code == 0 }
+    write_file(path, one_dark_pixel)
+    expect run_command("out --stencil {path}").exit_code == 0
+    expect painted(1, 1) == "#" and read_file(path) == one_dark_pixel
+  })
+}
+
+test "a failing disk can't make a run overlook that its stencil is in the way" with scenarios {
+  name = each("bloom.ppm", "stage-2-of-8.ppm")
+  with_tool(() => {
+    expect run_command("out --size 2x2").exit_code == 0
+    write_file("out/{name}", one_dark_pixel)
+    earlier = pictures_in("out")
+    expect simulate(() => run_command("out --stencil out/{name}")).exit_code != 0
+    expect pictures_in("out") == earlier
+  })
+}
+
+test "nor can another run that's saving over it" with scenarios {
+  with_tool(() => {
+    expect run_command("out --size 2x2 --stages 0").exit_code == 0
+    check_concurrent("out --size 3x3 --stages 0", "out --stencil out/bloom.ppm")
+  })
+}

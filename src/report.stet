@@ -65,6 +65,7 @@ pub fn bad_stencil(refused: BadStencil) -> Text {
   what_is_wrong = match refused.problem {
     :unreadable(reason) => "can't be read: {reason}"
     :flawed(flaw) => describe(flaw)
+    :in_the_way => "would be replaced or removed by this run, so copy it or choose another folder"
   }
 
   "the stencil \"{refused.file_name}\" {what_is_wrong}"

@@ -1,0 +1,50 @@
+#!/bin/sh
+# Runs the built program on stencils that are reached by links, or that never end.
+set -eu
+
+# refused FOLDER STENCIL WORDS
+refused() {
+  ls -AFil out > before
+  code=0
+  "$PROGRAM" "$1" --stencil "$2" 2> said || code=$?
+  [ "$code" -eq 1 ]
+  grep -F "$2" said | grep -q "$3"
+  ls -AFil out | cmp - before
+}
+
+# spared STENCIL
+spared() {
+  "$PROGRAM" out --stencil "$1" > said
+  cmp "$1" original
+}
+
+echo 'P1 2 1 11' > original
+mkdir -p out/kept
+ln -s out alias
+for name in bloom.ppm compromises.ppm stage-2-of-8.ppm; do
+  cp original "out/$name"
+  ln -sf "out/$name" link
+  for stencil in "$PWD/out/$name" "alias/$name" link; do refused out "$stencil" replaced; done
+  refused alias "out/$name" replaced
+
+  # Of two hard links, only the one with a picture's name is lost.
+  ln -f "out/$name" twin
+  refused out link replaced
+  spared twin
+
+  cp original out/kept/mine
+  ln -sf kept/mine "out/$name"
+  for stencil in "out/$name" link; do refused out "$stencil" replaced; done
+
+  # The print is saved through a link, but the others' links are just removed.
+  if [ "$name" = bloom.ppm ]; then refused out out/kept/mine replaced; else spared out/kept/mine; fi
+  rm -f "out/$name"
+done
+
+left_by_a_kill='out/.bloom.ppm.6d2bedf013cd51f1.saving~'
+cp original "$left_by_a_kill"
+refused out "$left_by_a_kill" replaced
+
+refused out /dev/zero "isn't a PBM"
+yes 'P1 2 1 11' | "$PROGRAM" out --stencil /dev/stdin > said
+grep -q 'Placed 2 of' said
