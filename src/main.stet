@@ -12,7 +12,7 @@ import ./grid { Dimensions, Grid, Length, Point }
 import ./growth { Placement }
 import ./netpbm { Flaw }
 import ./pictures
-import ./plan { Plan, Refusal }
+import ./plan { Plan, Refusal, added_starts }
 import ./report
 import ./stage_names { is_stage_name, stage_name }
 import ./stencil { BadStencil, Problem, Stencil }
@@ -28,6 +28,7 @@ data Options {
   stencil: cli.File?,           // a PBM, PGM or PPM: the bloom grows where it's dark
   invert: Bool,                 // grow where the stencil is light instead
   starts: List<Point>,          // a starting point, or the middle if there's none
+  auto_start: Bool,             // add a starting point to every area that has none
   walls: List<Wall>,            // a wall through these points
   wall_width: Length = 3,       // how thick the walls are
   order: Order = :hue,          // how the colors are dealt
@@ -57,7 +58,14 @@ claim never uses files except [netpbm.read_dark_pixels, would_lose, io.make_fold
 
 fn run(options: Options) {
   // The plan has the artist's starting points, and the deck is dealt for it as she chose.
-  claim before Plan.new(_, starts) { starts == options.starts }
+  claim before Plan.new(canvas, starts) {
+    if options.auto_start {
+      starts == options.starts + added_starts(canvas, options.starts)
+    } else {
+      starts == options.starts
+    }
+  }
+
   claim before deck.deal(count, reserved, dealing) {
     last Plan.new returned plan
       and count == plan.canvas.open_count()
@@ -93,7 +101,8 @@ fn run(options: Options) {
   claim never uses save except [save_pictures]
 
   canvas = lay_out(options, load_stencil(options))
-  plan = Plan(canvas, options.starts)
+  added: List<Point> = if options.auto_start { added_starts(canvas, options.starts) } else { [] }
+  plan = Plan(canvas, options.starts + added)
 
   reserved: Color? = if plan.canvas.does_paper_show() { options.paper } else { none }
   dealing = Dealing { order: options.order, first_hue: options.first_hue, seed: options.seed }
@@ -108,6 +117,7 @@ fn run(options: Options) {
   save_pictures(folder, art, options.stages, worst)
 
   Console.print(report.dealt(dealt))
+  if not added.is_empty() { Console.print(report.added(added)) }
   for line in report.worst(worst) { Console.print(line) }
 }
 

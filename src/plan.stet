@@ -116,6 +116,31 @@ fn middlemost(canvas: Canvas) -> Point? {
   best
 }
 
+// A starting point for each area that has none of `chosen`.
+pub fn added_starts(canvas: Canvas, chosen: [Point]) -> List<Point> {
+  var unlisted = copy canvas.open, added = List<Point>()
+  for area in walled_off_areas(canvas, chosen) {
+    added.push(middle_of(flood(canvas, area.first, edit unlisted, is_listing: true).pixels))
+  }
+
+  added
+}
+
+// The pixel that's nearest the middle of the smallest box around them all. Searching the box itself
+// would be slow for nested outlines, whose boxes overlap.
+fn middle_of(pixels: [Point]) -> Point {
+  require not pixels.is_empty()
+
+  var low = pixels[0], high = pixels[0]
+  for at in pixels {
+    low = Point { x: min(low.x, at.x), y: min(low.y, at.y) }
+    high = Point { x: max(high.x, at.x), y: max(high.y, at.y) }
+  }
+
+  (x, y) = ((Int(low.x) + high.x + 1) / 2, (Int(low.y) + high.y + 1) / 2)
+  pixels.min_by(at => ((at.x - x) * (at.x - x) + (at.y - y) * (at.y - y), at.y, at.x)) else never
+}
+
 fn check_starts(canvas: Canvas, starts: [Point]) {
   claim if succeeds { are_usable(canvas, starts) }
   claim if fails reason { reason.is_true_of(canvas, starts) }
@@ -178,7 +203,7 @@ fn walled_off_areas(canvas: Canvas, starts: [Point]) -> List<Area> {
       }
 
       first = point(x, y)
-      pixels = flood(canvas, first, edit unreached)
+      pixels = flood(canvas, first, edit unreached).count
       if pixels > 0 { areas.push(Area { first, pixels }) }
     }
   }
@@ -186,23 +211,31 @@ fn walled_off_areas(canvas: Canvas, starts: [Point]) -> List<Area> {
   areas
 }
 
-// Clears every pixel of `unreached` that's joined to `from`, and returns how many there were.
-fn flood(canvas: Canvas, from: Point, edit unreached: Grid<Bool>) -> Int {
+data Flooded { count: Int, pixels: List<Point> }
+
+// Clears and counts every pixel of `unreached` that's joined to `from`. They're only listed on
+// request, since a large area's would take hundreds of megabytes.
+fn flood(
+  canvas: Canvas,
+  from: Point,
+  edit unreached: Grid<Bool>,
+  is_listing: Bool = false,
+) -> Flooded {
   proved require marks_whole_areas(canvas, unreached)
   claim marks_whole_areas(canvas, unreached)
   claim every at: Point {
     unreached.get(at) == ((old unreached).get(at) and not is_joined(canvas, from, at))
   }
 
-  claim (result > 0) == (old unreached).get(from)
-  claim if result > 0 { has_area(canvas, from, result) }
+  claim (result.count > 0) == (old unreached).get(from)
+  claim if result.count > 0 { has_area(canvas, from, result.count) }
 
   if not unreached.get(from) {
     proof routes.routes_stay_inside(canvas, from, at => not unreached.get(at))
-    return 0
+    return Flooded { count: 0, pixels: [] }
   }
 
-  var waiting = Deque<Point>(), count = 0
+  var waiting = Deque<Point>(), count = 0, pixels = List<Point>()
   unreached.set(from, false)
   waiting.push_back(from)
 
@@ -217,6 +250,7 @@ fn flood(canvas: Canvas, from: Point, edit unreached: Grid<Bool>) -> Int {
 
     proof pixels_are_limited(canvas, found)
     count += 1
+    if is_listing { pixels.push(at) }
     for done, step in steps {
       invariant 1 <= count <= found.size and waiting.items() == found[count..]
       invariant has_flooded(canvas, from, found, old unreached, unreached)
@@ -245,5 +279,5 @@ fn flood(canvas: Canvas, from: Point, edit unreached: Grid<Bool>) -> Int {
 
   proof routes.routes_stay_inside(canvas, from, at => found.has(at))
   proof routes.area_is_counted(canvas, from, found)
-  count
+  Flooded { count, pixels }
 }

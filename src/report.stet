@@ -20,6 +20,15 @@ fn caption(placed: Size, side: Side) -> Text {
   "Placed {placed.with_commas()} of the {in_cube.with_commas()} colors of {cube}."
 }
 
+const starts_listed = 10
+
+pub fn added(starts: [Point]) -> Text {
+  listed = starts.first_items(starts_listed).map(start => "{start}")
+  line = "Added {starts.size.with_noun("starting point")}: {listed.join(" ")}"
+  unlisted = starts.size - listed.size
+  if unlisted > 0 { "{line} and {unlisted.with_commas()} more" } else { line }
+}
+
 pub fn worst(placements: [Placement]) -> List<Text> {
   if placements.is_empty() { return [] }
 

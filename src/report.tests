@@ -21,3 +21,12 @@ test "a caption's article suits the sound of every side" {
     }
   }
 }
+
+test "ten added starts are listed, and the rest are counted" {
+  starts = List.filled_by(1214, x => grid.point(x, 0))
+  ten = "0,0 1,0 2,0 3,0 4,0 5,0 6,0 7,0 8,0 9,0"
+  expect added(starts[1213..]) == "Added 1 starting point: 1213,0"
+  expect added(starts[..10]) == "Added 10 starting points: {ten}"
+  expect added(starts[..11]) == "Added 11 starting points: {ten} and 1 more"
+  expect added(starts) == "Added 1,214 starting points: {ten} and 1,204 more"
+}
