@@ -22,6 +22,8 @@ fn refused(message: Str) -> CommandResult {
   CommandResult { exit_code: 1, stderr: "bloom: {message}\n" }
 }
 
+const offer_of_auto_start = "bloom: or give --auto-start, which starts every area\n"
+
 test "a print holds the whole cube" with scenarios {
   with_tool(() => {
     result = run_command("out --size 8x8")
@@ -191,7 +193,8 @@ test "a canvas that can't be filled is refused, and nothing is saved" with scena
         exit_code: 1,
         stderr: "bloom: a walled-off area of 18 pixels has no starting point, such as --start 0,0\n"
           + "bloom: a walled-off area of 1 pixel has no starting point, such as --start 8,8\n"
-          + "bloom: any --start takes the place of the default one, so also give --start 4,4\n",
+          + "bloom: any --start takes the place of the default one, so also give --start 4,4\n"
+          + offer_of_auto_start,
       }
 
     expect run_command("out --size 1x1 --shape ring")
@@ -213,14 +216,19 @@ test "a report of walled-off areas names the default start, if it was used" with
     expect run_command("out --wall 100,0:100,511") == CommandResult {
       exit_code: 1,
       stderr: "bloom: a walled-off area of 50,688 pixels has no starting point, such as --start 0,0\n"
-        + "bloom: any --start takes the place of the default one, so also give --start 256,256\n",
+        + "bloom: any --start takes the place of the default one, so also give --start 256,256\n"
+        + offer_of_auto_start,
     }
 
     // This wall covers the middle pixel.
     command = "out --size 9x3 --paper #010203 --wall 4,0:4,2 --wall-width 1"
-    expect run_command(command).stderr.ends_with("so also give --start 3,1\n")
-    expect run_command("{command} --start 3,1")
-      == refused("a walled-off area of 12 pixels has no starting point, such as --start 5,0")
+    expect run_command(command).stderr.ends_with("so also give --start 3,1\n{offer_of_auto_start}")
+    expect run_command("{command} --start 3,1") == CommandResult {
+      exit_code: 1,
+      stderr: "bloom: a walled-off area of 12 pixels has no starting point, such as --start 5,0\n"
+        + offer_of_auto_start,
+    }
+
     expect run_command("{command} --start 5,0 --start 3,1").stdout.lines() == [
       "Placed 24 of the 27 colors of a 3x3x3 cube.",
       "The worst compromises, ringed in compromises.ppm:",
@@ -273,6 +281,7 @@ test "every wall and starting point counts, and every area without one is named"
     }
   }
 
+  if started < 9 { complaints.add(offer_of_auto_start) }
   with_tool(() => {
     result = run_command(command)
     expect result.stderr == complaints and result.exit_code == Int(started < 9)
@@ -610,6 +619,10 @@ test "nor can another run that's saving over it" with scenarios {
 test "--auto-start starts every letter" with scenarios {
   with_tool(() => {
     write_file("oi.pbm", word_oi)
+    refusal = run_command("out --stencil oi.pbm")
+    expect refusal.exit_code == 1 and refusal.stdout == ""
+    expect refusal.stderr.ends_with(offer_of_auto_start)
+
     expect run_command("out --stencil oi.pbm --auto-start").stdout.lines() == [
       "Placed 16 of the 27 colors of a 3x3x3 cube.",
       "Added 3 starting points: 0,2 4,0 4,3",

@@ -62,6 +62,7 @@ fn walled_off(areas: [Area], default_start: Point?) -> List<Text> {
     lines.push("any --start takes the place of the default one, so also give --start {at}")
   }
 
+  lines.push("or give --auto-start, which starts every area")
   lines
 }
 
