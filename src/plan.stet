@@ -118,18 +118,98 @@ fn middlemost(canvas: Canvas) -> Point? {
 
 // A starting point for each area that has none of `chosen`.
 pub fn added_starts(canvas: Canvas, chosen: [Point]) -> List<Point> {
-  var unlisted = copy canvas.open, added = List<Point>()
-  for area in walled_off_areas(canvas, chosen) {
-    added.push(middle_of(flood(canvas, area.first, edit unlisted, is_listing: true).pixels))
+  claim every at: Point {
+    if canvas.is_open(at) {
+      can_reach(canvas, chosen, at) or can_reach(canvas, result, at)
+    }
   }
 
+  // Each is the only start in its area.
+  claim every n, start in result {
+    canvas.is_open(start)
+      and not can_reach(canvas, chosen, start)
+      and not can_reach(canvas, result[..n], start)
+  }
+
+  claim every start in result { is_middle_of_its_area(canvas, start) }
+  claim never panics
+  claim terminates
+
+  areas = walled_off_areas(canvas, chosen)
+  var unlisted = copy canvas.open, added = List<Point>()
+  for done, area in areas {
+    invariant added.size == done
+    invariant every start in added { is_middle_of_its_area(canvas, start) }
+    invariant every n in 0..done { is_joined(canvas, areas[n].first, added[n]) }
+    invariant every at: Point {
+      unlisted.get(at) == (canvas.is_open(at) and not is_in_any(canvas, areas[..done], at))
+    }
+
+    middle = middle_of(flood(canvas, area.first, edit unlisted, is_listing: true).pixels)
+    proof routes.joined_pixels_share_an_area(canvas, area.first, middle)
+    added.push(middle)
+  }
+
+  proof any_pixel_starts_its_area(canvas, chosen, areas, added)
   added
+}
+
+// With the added starts, a canvas is only refused for a fault in the chosen ones, or for being
+// empty.
+pub proof fn added_starts_are_enough(canvas: Canvas, chosen: [Point]) {
+  claim if added_starts(canvas, chosen) returns added {
+    if are_usable(canvas, chosen) and (any at: Point { canvas.is_open(at) }) {
+      can_fill(canvas, chosen + added)
+    }
+  }
+
+  prove every at: Point {
+    if canvas.is_open(at) { is_joined(canvas, at, at) }
+  } by {
+    routes.joined_to_itself(canvas, at)
+  }
+}
+
+spec fn is_middle_of_its_area(canvas: Canvas, start: Point) -> Bool {
+  any pixels: List<Point> {
+    is_middle_of(start, pixels)
+      and every at: Point { pixels.has(at) == is_joined(canvas, start, at) }
+  }
+}
+
+spec fn is_middle_of(start: Point, pixels: [Point]) -> Bool {
+  opaque
+
+  any box: Bounds {
+    box.fit(pixels) and every other in pixels { box.prefer(start, other) }
+  }
+}
+
+spec data Bounds { left: Int, top: Int, right: Int, bottom: Int }
+
+spec fn Bounds.fit(self, pixels: [Point]) -> Bool {
+  (every at in pixels { @left <= at.x <= @right and @top <= at.y <= @bottom })
+    and (any at in pixels { at.x == @left })
+    and (any at in pixels { at.x == @right })
+    and (any at in pixels { at.y == @top })
+    and (any at in pixels { at.y == @bottom })
+}
+
+// Whether `one` is nearer to the middle pixel than `other` is, or as near and no later.
+spec fn Bounds.prefer(self, one: Point, other: Point) -> Bool {
+  (x, y) = (@left + (@right - @left + 1) / 2, @top + (@bottom - @top + 1) / 2)
+  ours = (one.x - x) * (one.x - x) + (one.y - y) * (one.y - y)
+  theirs = (other.x - x) * (other.x - x) + (other.y - y) * (other.y - y)
+  ours < theirs or (ours == theirs and (one.y < other.y or (one.y == other.y and one.x <= other.x)))
 }
 
 // The pixel that's nearest the middle of the smallest box around them all. Searching the box itself
 // would be slow for nested outlines, whose boxes overlap.
 fn middle_of(pixels: [Point]) -> Point {
   require not pixels.is_empty()
+  proved require every at in pixels { 0 <= at.x < grid.max_pixels and 0 <= at.y < grid.max_pixels }
+  claim pixels.has(result)
+  claim is_middle_of(result, pixels)
 
   var low = pixels[0], high = pixels[0]
   for at in pixels {
@@ -137,8 +217,13 @@ fn middle_of(pixels: [Point]) -> Point {
     high = Point { x: max(high.x, at.x), y: max(high.y, at.y) }
   }
 
+  spec box = Bounds { left: low.x, top: low.y, right: high.x, bottom: high.y }
+  prove box.fit(pixels)
   (x, y) = ((Int(low.x) + high.x + 1) / 2, (Int(low.y) + high.y + 1) / 2)
-  pixels.min_by(at => ((at.x - x) * (at.x - x) + (at.y - y) * (at.y - y), at.y, at.x)) else never
+  middle =
+    pixels.min_by(at => ((at.x - x) * (at.x - x) + (at.y - y) * (at.y - y), at.y, at.x)) else never
+  prove every other in pixels { box.prefer(middle, other) }
+  middle
 }
 
 fn check_starts(canvas: Canvas, starts: [Point]) {
@@ -229,6 +314,10 @@ fn flood(
 
   claim (result.count > 0) == (old unreached).get(from)
   claim if result.count > 0 { has_area(canvas, from, result.count) }
+  claim if is_listing and result.count > 0 {
+    result.pixels.size > 0
+      and every at: Point { result.pixels.has(at) == is_joined(canvas, from, at) }
+  }
 
   if not unreached.get(from) {
     proof routes.routes_stay_inside(canvas, from, at => not unreached.get(at))
@@ -246,6 +335,7 @@ fn flood(
     invariant 0 <= count <= found.size and waiting.items() == found[count..]
     invariant has_flooded(canvas, from, found, old unreached, unreached)
     invariant every n in 0..count { has_none_around(canvas, unreached, found[n]) }
+    invariant if is_listing { pixels == found[..count] }
     decreases grid.max_pixels - count
 
     proof pixels_are_limited(canvas, found)
@@ -256,6 +346,7 @@ fn flood(
       invariant has_flooded(canvas, from, found, old unreached, unreached)
       invariant every n in 0..count - 1 { has_none_around(canvas, unreached, found[n]) }
       invariant found[count - 1] == at
+      invariant if is_listing { pixels == found[..count] }
       invariant every n in 0..done {
         if canvas.neighbor(at, steps[n]) is some(next) { not unreached.get(next) }
       }

@@ -83,3 +83,46 @@ pub proof fn routes_stay_inside(canvas: Canvas, from: Point, is_inside: fn(Point
     }
   }
 }
+
+proof fn routes_chain(canvas: Canvas, from: Point, via: Point) {
+  require is_joined(canvas, from, via)
+  claim every to: Point {
+    if is_joined(canvas, via, to) { is_joined(canvas, from, to) }
+  }
+
+  prove every at: Point {
+    every next: Point {
+      if is_joined(canvas, from, at) and are_neighbors(canvas, at, next) {
+        is_joined(canvas, from, next)
+      }
+    }
+  } by {
+    joined_to_neighbor(canvas, from, at, next)
+  }
+
+  routes_stay_inside(canvas, via, at => is_joined(canvas, from, at))
+}
+
+// Any pixel of an area can stand for it.
+pub proof fn joined_pixels_share_an_area(canvas: Canvas, one: Point, other: Point) {
+  require is_joined(canvas, one, other)
+  claim every at: Point { is_joined(canvas, one, at) == is_joined(canvas, other, at) }
+
+  // A route can be walked backward, a step at a time.
+  prove every at: Point {
+    every next: Point {
+      if is_joined(canvas, at, one) and are_neighbors(canvas, at, next) {
+        is_joined(canvas, next, one)
+      }
+    }
+  } by {
+    joined_to_itself(canvas, next)
+    joined_to_neighbor(canvas, next, next, at)
+    routes_chain(canvas, next, at)
+  }
+
+  joined_to_itself(canvas, one)
+  routes_stay_inside(canvas, one, at => is_joined(canvas, at, one))
+  routes_chain(canvas, one, other)
+  routes_chain(canvas, other, one)
+}
