@@ -52,9 +52,19 @@ fn Shape.covers(self, x: F64, y: F64) -> Bool {
 }
 
 pub fn Canvas.add_stencil(edit self, cutout: Stencil) {
+  claim @open.size == old @open.size
+  claim every at: Point {
+    @is_open(at) == ((old self).is_open(at) and cutout.leaves_open(@open.size, at))
+  }
+
   size = @open.size
   for y in 0..size.height {
     for x in 0..size.width {
+      invariant every at: Point {
+        is_ahead = at.y > y or (at.y == y and at.x >= x)
+        @open.get(at) == ((old self).is_open(at) and (is_ahead or cutout.leaves_open(size, at)))
+      }
+
       if not cutout.leaves_open(size, point(x, y)) { @open.set(point(x, y), false) }
     }
   }

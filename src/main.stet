@@ -57,6 +57,15 @@ claim before save_pictures(_, _, _, _) { artwork.make returned _ }
 claim never uses files except [netpbm.read_dark_pixels, would_lose, io.make_folders, save_pictures]
 
 fn run(options: Options) {
+  // The canvas is laid out with the artist's stencil.
+  claim before Plan.new(canvas, _) {
+    last load_stencil(options) returned cutout and canvas == lay_out(options, cutout)
+  }
+
+  // No file is touched until the stencil is found to be out of the way.
+  claim before io.make_folders(_, _) { was_stencil_found_safe(options) }
+  claim before save_pictures(_, _, _, _) { was_stencil_found_safe(options) }
+
   // The plan has the artist's starting points, and the deck is dealt for it as she chose.
   claim before Plan.new(canvas, starts) {
     if options.auto_start {
@@ -121,7 +130,22 @@ fn run(options: Options) {
   for line in report.worst(worst) { Console.print(line) }
 }
 
+spec fn was_stencil_found_safe(options: Options) -> Bool {
+  if options.stencil is some(file) {
+    would_lose(file.path(), options.folder.path()) returned false
+  }
+}
+
 fn load_stencil(options: Options) -> Stencil? {
+  claim if succeeds and options.stencil is none { result is none }
+  claim if succeeds and options.stencil is some(file) {
+    result is some(loaded)
+      and loaded.is_inverted == options.invert
+      and any netpbm.read_dark_pixels(path) returned dark {
+        path == file.path() and dark == loaded.dark
+      }
+  }
+
   file = try options.stencil
   dark = netpbm.read_dark_pixels(file.path()) catch failure {
     problem: Problem = match failure {
@@ -166,9 +190,23 @@ fn leads_to_same_place(one: Path, other: Path) -> Bool {
 fn is_link(path: Path) -> Bool { file_details.metadata(path, follow: false)?.kind == :link }
 
 fn lay_out(options: Options, cutout: Stencil?) -> Canvas {
-  var canvas = Canvas(options.size else cutout?.dark.size else default_size, options.shape)
-  for wall in options.walls { canvas.add_wall(wall, options.wall_width) }
+  claim every at: Point {
+    size = result.open.size
+    result.is_open(at)
+      == (walled_shape(options, size).is_open(at)
+        and if cutout is some(given) { given.leaves_open(size, at) })
+  }
+
+  var canvas = walled_shape(options, options.size else cutout?.dark.size else default_size)
   if cutout is some(given) { canvas.add_stencil(given) }
+  canvas
+}
+
+fn walled_shape(options: Options, size: Dimensions) -> Canvas {
+  claim result.open.size == size
+
+  var canvas = Canvas(size, options.shape)
+  for wall in options.walls { canvas.add_wall(wall, options.wall_width) }
   canvas
 }
 
