@@ -1,7 +1,7 @@
 # Notes
 
 ## Open questions about the spec
-None.
+- **May a stencil be a symbolic link inside the pictures' folder that leads out of it?** Today it can't be read, and is refused with 1, since no link is followed out of that folder. Naming the file itself works. Allowing it would mean letting the program read anywhere.
 
 ## Rules that must always hold
 1. No two open pixels of my print share a color, and every dealt color is there.
@@ -30,6 +30,8 @@ None.
 - A stencil's pixel is dark if it's a 1 in a PBM, or if its gray, or 0.299 red + 0.587 green + 0.114 blue, is under half the maximum, without rounding. Dark pixels are open, or light ones with `--invert`, and the rest count as outside the shape. `--invert` without `--stencil` is a bad command line.
 - Without `--size`, the canvas has the stencil's size. With it, each canvas pixel takes the stencil pixel under its center, or on a boundary the one to the right or below. Walls and starts are in canvas pixels.
 - A stencil is refused with 1 if it can't be read, isn't such a picture, is cut short, has a value above its maximum, has no pixels or more than a canvas may, or would be replaced or removed by this run, however its path is written.
+- A hard link to one of the folder's pictures may be a stencil, since the run leaves it as it was. So may a file that a stage or the map is only a symbolic link to, unless the stencil is itself named by a symbolic link, which might lead through that one.
+- A comment in a stencil counts as one space, together with the CR or LF that ends it. So binary pixels begin right after a comment that touches the header's last number. Plain pixels may have comments between them.
 - A pixel is inside a shape if its center is. The shapes stretch to the canvas's sides, and a ring's hole is two fifths as wide and as high as the ring.
 - Rounding decides whether a pixel whose center is exactly on the rim of a ring's hole is open. A few are closed at some odd sizes, such as eight at 25x25.
 - A wall may run off the canvas. Its ends are round, and one of even width lies half a pixel up and to the left.

@@ -31,15 +31,60 @@ A canvas that can't be filled is refused before anything is grown or saved, with
     $ tmp/bloom tmp/split --wall 100,0:100,511
     bloom: a walled-off area of 50,688 pixels has no starting point, such as --start 0,0
     bloom: any --start takes the place of the default one, so also give --start 256,256
+    bloom: or give --auto-start, which starts every area
 
-The last line is there only if the command had no `--start`.
+The line about the default start is there only if the command had no `--start`.
 
 A bad command line exits with 2, and a picture that can't be saved with 3. If the pictures are saved
 but the list can't be printed, the code is 101, or 141 for a closed pipe.
 
+## Lettering and silhouettes
+`--stencil` takes a PBM, PGM or PPM, and the bloom grows where it's dark, or with `--invert` where
+it's light. stencils/bloom.pbm has this word, in 31x9 pixels:
+
+    ...............................
+    .####..#.....#####.#####.##.##.
+    .#..#..#.....#...#.#...#.#####.
+    .#..#..#.....#...#.#...#.#.#.#.
+    .#####.#.....#...#.#...#.#.#.#.
+    .#...#.#.....#...#.#...#.#...#.
+    .#...#.#.....#...#.#...#.#...#.
+    .#####.#####.#####.#####.#...#.
+    ...............................
+
+These fill its letters, and then everything around them:
+
+    tmp/bloom tmp/word --stencil stencils/bloom.pbm --size 930x270 --auto-start --paper ivory
+    tmp/bloom tmp/sign --stencil stencils/bloom.pbm --size 930x270 --auto-start --invert
+
+The stencil stretches to `--size`, and without that the canvas has the stencil's size. `--shape` and
+walls still close pixels, and walls and starts are in the canvas's pixels.
+
+Each letter is an area of its own. `--auto-start`, with or without a stencil, adds a starting point
+near the middle of every area that has no `--start`, and lists the first ten:
+
+    Added 5 starting points: 105,135 239,135 510,135 690,135 825,135
+
+A stencil that can't be read, or that the run would replace or remove, is refused with exit code 1.
+So to use a print or a stage as a stencil, copy it or save to another folder.
+
 ## What's proved
-Which pixels are open comes from the shape and the walls, and is only tested. These hold whichever
-they are.
+Which pixels the shape and the walls close, and which of a stencil's are dark, is only tested. These
+hold whichever they are.
+
+**The stencil** (src/stencil.stet, src/canvas.stet and src/main.stet)
+- A pixel is open exactly if the shape and the walls leave it open, and the stencil's pixel under its
+  center is dark, or light with `--invert`. On a boundary, that's the one to the right or below.
+- Reading the stencil writes nothing, and nothing is made, saved or removed until a check has found
+  that the stencil is out of the way. That this check sees through every path and link is only tested.
+
+**Added starting points** (src/plan.stet)
+- `--auto-start` adds exactly one to each area that has none of the artist's, and no others. So it's
+  never refused for a walled-off area, nor for a point that it added.
+- Each is its area's pixel nearest the middle pixel of the area's box, and a tie goes to the first in
+  reading order.
+- The plan is made from the artist's points followed by the added ones, as if she had typed them all.
+  The order among the added ones, and printing them, are only tested.
 
 **Walled-off areas** (src/plan.stet, in the words of src/routes.stet)
 - A canvas is accepted only if each open pixel has a route, from neighbor to neighbor, from a
@@ -84,6 +129,7 @@ at run time, where a failed check would stop the program.
   test/kept-prints.sh pin prints of every shape and order, and other tests pin the shuffle and the
   order of ties.
 - The shapes and the walls, which are compared pixel by pixel with models in exact arithmetic.
+- Reading a stencil's file and refusing a bad one, and the canvas's size when there's a stencil.
 - That a print is never left beside another's map or stages: not by a failing disk, a kill or a power
   cut, nor by two runs at once on a disk that has locks.
 - Telling a file from a subfolder, a pipe or a link, and stopping at a write-protected picture.

@@ -23,3 +23,7 @@ check ffb3e1c5d8dd4cf6 --order light --start 80,80 --wall 170,0:170,380 --wall 3
   --stages 8
 check 64ef6a72ca816e4c --size 641x377 --shape diamond --order dark --wall 200,90:330,250:450,170 \
   --wall-width 12
+
+lettering=$(dirname "$0")/../stencils/bloom.pbm
+check 42b17d75b5899910 --stencil "$lettering" --size 930x270 --auto-start --paper ivory
+check 786a31237bb975f8 --stencil "$lettering" --size 930x270 --auto-start --invert
