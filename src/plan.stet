@@ -138,9 +138,6 @@ pub fn added_starts(canvas: Canvas, chosen: [Point]) -> List<Point> {
   areas = walled_off_areas(canvas, chosen)
   var unlisted = copy canvas.open, added = List<Point>()
   for done, area in areas {
-    invariant added.size == done
-    invariant every start in added { is_middle_of_its_area(canvas, start) }
-    invariant every n in 0..done { is_joined(canvas, areas[n].first, added[n]) }
     invariant every at: Point {
       unlisted.get(at) == (canvas.is_open(at) and not is_in_any(canvas, areas[..done], at))
     }

@@ -121,7 +121,6 @@ pub proof fn joined_pixels_share_an_area(canvas: Canvas, one: Point, other: Poin
     routes_chain(canvas, next, at)
   }
 
-  joined_to_itself(canvas, one)
   routes_stay_inside(canvas, one, at => is_joined(canvas, at, one))
   routes_chain(canvas, one, other)
   routes_chain(canvas, other, one)
