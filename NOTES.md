@@ -1,7 +1,7 @@
 # Notes
 
 ## Open questions about the spec
-- **May a stencil be a symbolic link inside the pictures' folder that leads out of it?** Today it can't be read, and is refused with 1, since no link is followed out of that folder. Naming the file itself works. Allowing it would mean letting the program read anywhere.
+- **Who gets a color that's the nearest for two starts?** The ticket gives it to both, but rule 1 comes first. Today the starts choose in the order that they're given, each taking the nearest that no earlier one took. So a second `=blue` gets the next nearest, even if a later start names that very color.
 
 ## Rules that must always hold
 1. No two open pixels of my print share a color, and every dealt color is there.
@@ -14,6 +14,8 @@
 8. If I add every `--start` that a report of walled-off areas names, and change nothing else, I'm not refused for a walled-off area or a starting point.
 9. A pixel gets a color exactly if my stencil leaves it open, it's inside the shape and it's on no wall. My stencil is never changed or removed.
 10. With `--auto-start` I'm never refused for a walled-off area, and my print is the one I'd get by typing the added points as `--start` after my own.
+11. The color that a `Started` line gives is the one at that point in my print.
+12. A command that names no start's color gives the same pictures as before starts could have colors, pixel for pixel.
 
 ## Other rules that an artist would notice
 - The cube is the smallest that has enough colors, and the seed picks which of them are left out.
@@ -22,7 +24,10 @@
 - A match is the straight-line distance in RGB from the color to the average of the pixel's painted neighbors. That average is first rounded to the nearest color, with halves going up.
 - A tie goes to the earlier pixel in one fixed, scrambled order of positions, which doesn't depend on the seed.
 - Colors that rank the same in the chosen order, such as those of one degree of hue, are dealt as the seed shuffled them. Grays count as red.
-- Starting points get the first colors in the order that they're given. One that's off the canvas, closed or repeated is refused. With none, and no `--auto-start`, the bloom starts at the open pixel nearest the middle one, such as 256,256 at 512x512, and a tie goes to the first in reading order.
+- Starting points are painted first, in the order that they're given. One that's off the canvas, closed or repeated is refused, whatever its color. With none, and no `--auto-start`, the bloom starts at the open pixel nearest the middle one, such as 256,256 at 512x512, and a tie goes to the first in reading order.
+- `--start X,Y=COLOR` doesn't change which colors are dealt. The start gets the nearest of them by straight-line distance in RGB, and a tie goes to the one that would have been dealt earlier. The other colors keep their order, and starts with no color get the first of those, even if they're given earlier.
+- A start's color is written as for `--paper`. Any other, or nothing after the `=`, is a bad command line. If the point is badly written too, the message is about the point.
+- Each start that names a color gets a `Started` line with the color that it got, in the order given, after the caption and any `Added` line. A start is never a compromise.
 - The middle of an even side is the pixel just right of or below the true center. So a 14x13 ring starts at 9,4, though 7,3 is nearer the true center.
 - `--auto-start` adds a start to each area that has none of the artist's, even a single pixel. It's the area's own pixel nearest the middle pixel of the smallest upright box that holds the area, with even sides and ties as for the default start. The added starts follow hers, in the reading order of their areas' first pixels.
 - If any starts were added, a line after the caption counts them, lists the first ten and counts the rest.
@@ -30,6 +35,7 @@
 - A stencil's pixel is dark if it's a 1 in a PBM, or if its gray, or 0.299 red + 0.587 green + 0.114 blue, is under half the maximum, without rounding. Dark pixels are open, or light ones with `--invert`, and the rest count as outside the shape. `--invert` without `--stencil` is a bad command line.
 - Without `--size`, the canvas has the stencil's size. With it, each canvas pixel takes the stencil pixel under its center, or on a boundary the one to the right or below. Walls and starts are in canvas pixels.
 - A stencil is refused with 1 if it can't be read, isn't such a picture, is cut short, has a value above its maximum, has no pixels or more than a canvas may, or would be replaced or removed by this run, however its path is written.
+- A stencil that's a symbolic link inside the pictures' folder, and leads out of it, is refused with 1. Naming the file itself works.
 - A hard link to one of the folder's pictures may be a stencil, since the run leaves it as it was. So may a file that a stage or the map is only a symbolic link to, unless the stencil is itself named by a symbolic link, which might lead through that one.
 - A comment in a stencil counts as one space, together with the CR or LF that ends it. So binary pixels begin right after a comment that touches the header's last number. Plain pixels may have comments between them.
 - A pixel is inside a shape if its center is. The shapes stretch to the canvas's sides, and a ring's hole is two fifths as wide and as high as the ring.
