@@ -53,6 +53,22 @@ pub fn deal(count: Size, reserved: Color?, dealing: Dealing) -> Deck {
   Deck { side, colors }
 }
 
+// Rearranges the deck so that each turn that has a wish deals the nearest color that no earlier
+// wish took. The other colors keep their order.
+pub fn Deck.grant(edit self, wishes: [Color?]) {
+  require wishes.size <= @colors.size
+
+  var granted = List<(Int, Color)>()
+  for turn, wish in wishes {
+    wanted = wish else continue
+    nearest = @colors.find_min_by(color => color.mismatch(wanted))
+      else panic("there's a color for each wish")
+    granted.push((turn, @colors.remove(nearest)))
+  }
+
+  for (turn, color) in granted { @colors.insert(turn, color) }
+}
+
 // Colors of a lower rank are dealt earlier.
 fn Dealing.rank(self, color: Color) -> Int {
   match @order {

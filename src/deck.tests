@@ -75,3 +75,71 @@ test "a seed picks and shuffles the colors as it always has" {
   expect second.map(color => "{color}").join(" ")
     == "#00ff7f #7f7f7f #ffffff #ff7f00 #00ff00 #7f00ff #007fff #ff0000 #7fff7f #ff7fff"
 }
+
+// Grants wishes for shades of red from a deck of them.
+fn reds_after(dealt: [u8], wishes: [u8?]) -> List<u8> {
+  var deck = Deck { side: 256, colors: dealt.map(red => rgb(red, 0, 0)) }
+  deck.grant(wishes.map(wish => wish.map(red => rgb(red, 0, 0))))
+  deck.colors.map(color => color.red)
+}
+
+test "a wish gets the nearest color, and the others keep their order" {
+  expect reds_after([40, 10, 30, 20], [28]) == [30, 40, 10, 20]
+  expect reds_after([40, 10, 30, 20], [20, none, 0]) == [20, 40, 10, 30]
+  expect reds_after([40, 10, 30, 20], [none, none]) == [40, 10, 30, 20]
+  expect reds_after([40], [255]) == [40]
+}
+
+test "a tie goes to the color that would have been dealt earlier" {
+  expect reds_after([90, 10, 30], [20]) == [10, 90, 30]
+  expect reds_after([90, 30, 10], [20]) == [30, 90, 10]
+}
+
+test "a turn with no wish can't take the color that a later one wishes for" {
+  expect reds_after([40, 10, 30], [none, 40]) == [10, 40, 30]
+}
+
+test "wishes for one color choose in turn, so none is dealt twice" {
+  expect reds_after([40, 10, 30, 20], [10, 10, 10, 10]) == [10, 20, 30, 40]
+  expect reds_after([40, 10, 30, 20], [10, 10, 20]) == [10, 20, 30, 40]
+}
+
+// The model sorts the whole deck for each wish, and the sort is stable.
+fn model_grant(dealt: [Color], wishes: [Color?]) -> List<Color> {
+  var granted = Map<Int, Color>(), taken = Set<Color>()
+  for turn, wish in wishes {
+    wanted = wish else continue
+    by_distance = dealt.filter(color => not taken.has(color)).sorted_by(color => {
+      (Int(color.red) - wanted.red).pow(2)
+        + (Int(color.green) - wanted.green).pow(2)
+        + (Int(color.blue) - wanted.blue).pow(2)
+    })
+
+    granted[turn] = by_distance[0]
+    taken.add(by_distance[0])
+  }
+
+  var others = dealt.filter(color => not taken.has(color))
+  List.filled_by(dealt.size, turn => granted.get(turn) else others.remove(0))
+}
+
+fn check_against_model(count: Size, dealing: Dealing, wishes: [Color?]) {
+  var deck = deal(count, none, dealing)
+  expected = model_grant(deck.colors, wishes)
+  deck.grant(wishes)
+  expect deck.colors == expected
+}
+
+test "any wishes are granted as the model says" (
+  wishes: List<Color?>,
+  spare: u8,
+  dealing: Dealing,
+) {
+  check_against_model(wishes.size + spare, dealing, wishes)
+}
+
+// A whole cube has many ties.
+test "one wish at every turn empties the deck as the model says" {
+  wish: Color? = each(black, rgb(102, 153, 102), rgb(128, 127, 16))
+  check_against_model(216, Dealing { order: each(Order.all) }, List.filled(216, wish))
+}
