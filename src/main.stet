@@ -15,6 +15,7 @@ import ./pictures
 import ./plan { Plan, Refusal, added_starts }
 import ./report
 import ./stage_names { is_stage_name, stage_name }
+import ./start { Start }
 import ./stencil { BadStencil, Problem, Stencil }
 
 const compromises_listed = 5
@@ -27,7 +28,7 @@ data Options {
   shape: Shape = :rectangle,    // the part of the canvas to fill
   stencil: cli.File?,           // a PBM, PGM or PPM: the bloom grows where it's dark
   invert: Bool,                 // grow where the stencil is light instead
-  starts: List<Point>,          // a starting point, or the middle if there's none
+  starts: List<Start>,          // a starting point and its color, or the middle if there's none
   auto_start: Bool,             // add a starting point to every area that has none
   walls: List<Wall>,            // a wall through these points
   wall_width: Length = 3,       // how thick the walls are
@@ -43,7 +44,7 @@ Options is cli.Cli {
   size as "--size WxH",
   shape as "--shape",
   stencil as "--stencil FILE",
-  starts as "--start X,Y",
+  starts as "--start X,Y[=COLOR]",
   walls as "--wall X,Y:X,Y",
   order as "--order",
   paper as "--paper COLOR"
@@ -68,10 +69,11 @@ fn run(options: Options) {
 
   // The plan has the artist's starting points, and the deck is dealt for it as she chose.
   claim before Plan.new(canvas, starts) {
+    her_own = options.starts.map(start => start.at)
     if options.auto_start {
-      starts == options.starts + added_starts(canvas, options.starts)
+      starts == her_own + added_starts(canvas, her_own)
     } else {
-      starts == options.starts
+      starts == her_own
     }
   }
 
@@ -110,12 +112,14 @@ fn run(options: Options) {
   claim never uses save except [save_pictures]
 
   canvas = lay_out(options, load_stencil(options))
-  added: List<Point> = if options.auto_start { added_starts(canvas, options.starts) } else { [] }
-  plan = Plan(canvas, options.starts + added)
+  chosen = options.starts.map(start => start.at)
+  added: List<Point> = if options.auto_start { added_starts(canvas, chosen) } else { [] }
+  plan = Plan(canvas, chosen + added)
 
   reserved: Color? = if plan.canvas.does_paper_show() { options.paper } else { none }
   dealing = Dealing { order: options.order, first_hue: options.first_hue, seed: options.seed }
-  dealt = deck.deal(plan.canvas.open_count(), reserved, dealing)
+  var dealt = deck.deal(plan.canvas.open_count(), reserved, dealing)
+  dealt.grant(options.starts.map(start => start.color()))
 
   // A large bloom takes a while, so a bad folder should be found first.
   folder = options.folder.path()
@@ -127,6 +131,7 @@ fn run(options: Options) {
 
   Console.print(report.dealt(dealt))
   if not added.is_empty() { Console.print(report.added(added)) }
+  for line in report.started(options.starts, art.picture) { Console.print(line) }
   for line in report.worst(worst) { Console.print(line) }
 }
 

@@ -1,10 +1,12 @@
 // What the command tells the artist.
+import ./color { Color }
 import ./compromises
 import ./deck { Deck, Side, TooFewColors }
-import ./grid { Point }
+import ./grid { Grid, Point }
 import ./growth { Placement }
 import ./netpbm { Flaw }
 import ./plan { Area, Refusal }
+import ./start { Start }
 import ./stencil { BadStencil }
 
 pub fn dealt(deck: Deck) -> Text { caption(deck.colors.size, deck.side) }
@@ -27,6 +29,12 @@ pub fn added(starts: [Point]) -> Text {
   line = "Added {starts.size.with_noun("starting point")}: {listed.join(" ")}"
   unlisted = starts.size - listed.size
   if unlisted > 0 { "{line} and {unlisted.with_commas()} more" } else { line }
+}
+
+pub fn started(starts: [Start], print: Grid<Color>) -> List<Text> {
+  starts
+    .filter(start => start.color_name is not none)
+    .map(start => "Started {start.at} with {print.get(start.at)}")
 }
 
 pub fn worst(placements: [Placement]) -> List<Text> {
