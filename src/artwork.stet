@@ -52,6 +52,10 @@ pub fn make(plan: Plan, dealt: Deck, paper: Color) -> Artwork {
     is_right_for(plan, dealt.colors[turn], result.placements[..turn], placed)
   }
 
+  // Each starting point has the color of its turn.
+  claim every turn, start in plan.starts { dealt.colors.get(turn) == result.picture.get(start) }
+
+  proof growth.starts_fit(plan)
   placements = growth.grow(plan, dealt.colors)
   picture = pictures.painting(plan.canvas.open.size, paper, placements)
 

@@ -78,9 +78,9 @@ test "a seed picks and shuffles the colors as it always has" {
 
 // Grants wishes for shades of red from a deck of them.
 fn reds_after(dealt: [u8], wishes: [u8?]) -> List<u8> {
-  var deck = Deck { side: 256, colors: dealt.map(red => rgb(red, 0, 0)) }
-  deck.grant(wishes.map(wish => wish.map(red => rgb(red, 0, 0))))
-  deck.colors.map(color => color.red)
+  deck = Deck { side: 256, colors: dealt.map(red => rgb(red, 0, 0)) }
+  granted = deck.granting(wishes.map(wish => wish.map(red => rgb(red, 0, 0))))
+  granted.colors.map(color => color.red)
 }
 
 test "a wish gets the nearest color, and the others keep their order" {
@@ -124,10 +124,9 @@ fn model_grant(dealt: [Color], wishes: [Color?]) -> List<Color> {
 }
 
 fn check_against_model(count: Size, dealing: Dealing, wishes: [Color?]) {
-  var deck = deal(count, none, dealing)
+  deck = deal(count, none, dealing)
   expected = model_grant(deck.colors, wishes)
-  deck.grant(wishes)
-  expect deck.colors == expected
+  expect deck.granting(wishes).colors == expected
 }
 
 test "any wishes are granted as the model says" (

@@ -86,9 +86,16 @@ fn run(options: Options) {
       and dealing.seed == options.seed
   }
 
+  // Each of her starts wishes for the color that she named for it.
+  claim before deck.Deck.granting(dealt, wishes) {
+    last deck.deal returned cards
+      and identical(dealt, cards)
+      and wishes == options.starts.map(start => start.color())
+  }
+
   claim before artwork.make(plan, dealt, paper) {
     last Plan.new returned planned
-      and last deck.deal returned cards
+      and last deck.Deck.granting returned cards
       and identical(plan, planned)
       and identical(dealt, cards)
       and paper == options.paper
@@ -102,6 +109,10 @@ fn run(options: Options) {
       and are_the_worst(ringed, art)
       and folder == options.folder.path()
       and stages == options.stages
+  }
+
+  claim before report.started(starts, print) {
+    last artwork.make returned made and identical(print, made.picture) and starts == options.starts
   }
 
   claim before report.worst(listed) {
@@ -118,8 +129,9 @@ fn run(options: Options) {
 
   reserved: Color? = if plan.canvas.does_paper_show() { options.paper } else { none }
   dealing = Dealing { order: options.order, first_hue: options.first_hue, seed: options.seed }
-  var dealt = deck.deal(plan.canvas.open_count(), reserved, dealing)
-  dealt.grant(options.starts.map(start => start.color()))
+  wishes = options.starts.map(start => start.color())
+  proof growth.starts_fit(plan)
+  dealt = deck.deal(plan.canvas.open_count(), reserved, dealing).granting(wishes)
 
   // A large bloom takes a while, so a bad folder should be found first.
   folder = options.folder.path()

@@ -42,6 +42,14 @@ proof fn none_is_left_over(canvas: Canvas, placements: [Placement], at: Point) {
   prove open.has(size.position(at))
 }
 
+// Each starting point is a different open pixel, so the deck has a color for each.
+pub proof fn starts_fit(plan: Plan) {
+  claim plan.starts.size <= plan.canvas.open_count()
+
+  size = plan.canvas.open.size
+  pigeonhole(plan.starts, start => size.position(start), true_positions(plan.canvas.open.cells))
+}
+
 spec fn true_positions(flags: [Bool]) -> [Int] {
   claim result.size == flags.count(flag => flag)
   claim every n in 0..flags.size {
