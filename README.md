@@ -1,7 +1,7 @@
 # Every Color Exactly Once
 
-`bloom` sorts a cube of colors onto a canvas, one pixel each. The first colors go to the starting
-points. Each later one goes to the empty pixel on the growing edge whose painted neighbors, on
+`bloom` sorts a cube of colors onto a canvas, one pixel each. The starting points are painted
+first. Each later color goes to the empty pixel on the growing edge whose painted neighbors, on
 average, are closest to it. The result looks like colored smoke.
 
 Build it with `stet build -o tmp/bloom`, and try:
@@ -68,6 +68,32 @@ near the middle of every area that has no `--start`, and lists the first ten:
 A stencil that can't be read, or that the run would replace or remove, is refused with exit code 1.
 So to use a print or a stage as a stencil, copy it or save to another folder.
 
+## A color for each start
+`--start X,Y=COLOR` names the color that a start begins with, written as for `--paper`, such as `blue`
+or `#ffd700`. This gives one to each letter:
+
+    $ tmp/bloom tmp/colors --stencil stencils/bloom.pbm --size 930x270 --paper ivory \
+        --start 105,135=blue --start 239,135=gold --start 510,135=crimson \
+        --start 690,135=green --start 825,135=violet
+    Placed 84,600 of the 85,184 colors of a 44x44x44 cube.
+    Started 105,135 with #0000ff
+    Started 239,135 with #ffd500
+    Started 510,135 with #db113b
+    Started 690,135 with #008200
+    Started 825,135 with #ed82ed
+    The worst compromises, ringed in compromises.ppm:
+    …
+
+The print has the same colors as it would without the names, so a start gets the nearest of those.
+If an earlier start took that one, it gets the nearest that's left. The other colors keep their
+order, and starts with no color get the first of them.
+
+A letter only begins in its color, and takes on others as it grows. In hue order, `--first-hue` still
+decides which colors grow first.
+
+Each named color is looked for among all that are dealt. A thousand of them add about 7 seconds at
+4096x4096.
+
 ## What's proved
 Which pixels the shape and the walls close, and which of a stencil's are dark, is only tested. These
 hold whichever they are.
@@ -86,6 +112,13 @@ hold whichever they are.
 - The plan is made from the artist's points followed by the added ones, as if she had typed them all.
   The order among the added ones, and printing them, are only tested.
 
+**A start's color** (src/deck.stet, src/artwork.stet, src/report.stet and src/main.stet)
+- Naming colors doesn't change which ones are dealt. If none is named, their order is the same too.
+- A start that names a color gets the nearest that no earlier such start took, and a tie goes to the
+  one that would have been dealt earlier. The other colors keep their order.
+- A `Started` line is made for each such start, in the order given, with the color that the print has
+  at its point. Reading a color's name, and printing these lines, are only tested.
+
 **Walled-off areas** (src/plan.stet, in the words of src/routes.stet)
 - A canvas is accepted only if each open pixel has a route, from neighbor to neighbor, from a
   starting point. Until then no color is dealt and no file is touched.
@@ -100,8 +133,9 @@ hold whichever they are.
   bloom grows to the end: the edge never runs out, and no pixel is painted twice.
 - Every dealt color is on an open pixel, every open pixel has a dealt color, and the rest is paper.
   An open pixel's color is nowhere else in the print, not even as the paper's.
-- Colors are placed in the order that they were dealt, the first of them on the starting points.
-  The starting points, the order and the paper are those of the options (src/main.stet).
+- The starting points are painted first. Apart from those that starts got by name, colors are placed
+  in the order that they were dealt. The starting points, the order and the paper are those of the
+  options (src/main.stet).
 - Each later color goes to a pixel on the edge, and no other pixel on the edge matches it better or
   wins a tie against it. Neighbors, their average and the distance between colors are as NOTES.md says.
 - Of two pixels that tie, exactly one wins, whichever is looked at first. Which one is only tested.

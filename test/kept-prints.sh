@@ -27,3 +27,5 @@ check 64ef6a72ca816e4c --size 641x377 --shape diamond --order dark --wall 200,90
 lettering=$(dirname "$0")/../stencils/bloom.pbm
 check 42b17d75b5899910 --stencil "$lettering" --size 930x270 --auto-start --paper ivory
 check 786a31237bb975f8 --stencil "$lettering" --size 930x270 --auto-start --invert
+check 476d60bfa49e8750 --stencil "$lettering" --size 930x270 --paper ivory --start 105,135=blue \
+  --start 239,135=gold --start 510,135=crimson --start 690,135=green --start 825,135=violet
