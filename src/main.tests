@@ -696,10 +696,9 @@ test "--auto-start needs no stencil, and the artist's own starts are still check
   })
 }
 
-// Returns the lines that a run prints, once the print and its stages are found to have each
+// Returns the lines that a run printed, once the print and its stages are found to have each
 // `Started` line's color at its point.
-fn run_started(options: Str, width: Int, height: Int) -> List<Text> {
-  result = run_command("out {options}")
+fn checked_lines(result: CommandResult, width: Int, height: Int) -> List<Text> {
   expect result.exit_code == 0 and result.stderr == ""
   lines = result.stdout.lines().map(line => "{line}")
   for name in ["stage-1-of-3", "stage-2-of-3", "stage-3-of-3", "bloom"] {
@@ -716,7 +715,7 @@ fn run_started(options: Str, width: Int, height: Int) -> List<Text> {
 
 test "a start gets the dealt color that's nearest the one it names" with scenarios {
   with_tool(() => {
-    expect run_started("--size 8x8 --start 4,4=blue", 8, 8) == [
+    expect checked_lines(run_command("out --size 8x8 --start 4,4=blue"), 8, 8) == [
       "Placed all 64 colors of a 4x4x4 cube.",
       "Started 4,4 with #0000ff",
       "The worst compromises, ringed in compromises.ppm:",
@@ -727,19 +726,24 @@ test "a start gets the dealt color that's nearest the one it names" with scenari
       "  #000000 at 3,4 was 194.9 from its neighbors' average",
     ]
 
-    expect run_started("--size 8x8 --start 7,7=teal --start 0,0 --start 7,0=#ffd700", 8, 8) == [
-      "Placed all 64 colors of a 4x4x4 cube.",
-      "Started 7,7 with #00aaaa",
-      "Started 7,0 with #ffff00",
-      "The worst compromises, ringed in compromises.ppm:",
-      "  #0000ff at 6,0 was 285.5 from its neighbors' average",
-      "  #ff0055 at 5,4 was 248.0 from its neighbors' average",
-      "  #000000 at 6,7 was 240.4 from its neighbors' average",
-      "  #0055ff at 7,3 was 215.5 from its neighbors' average",
-      "  #0000aa at 6,2 was 215.5 from its neighbors' average",
-    ]
+    expect checked_lines(
+      run_command("out --size 8x8 --start 7,7=teal --start 0,0 --start 7,0=#ffd700"),
+      8,
+      8,
+    )
+      == [
+        "Placed all 64 colors of a 4x4x4 cube.",
+        "Started 7,7 with #00aaaa",
+        "Started 7,0 with #ffff00",
+        "The worst compromises, ringed in compromises.ppm:",
+        "  #0000ff at 6,0 was 285.5 from its neighbors' average",
+        "  #ff0055 at 5,4 was 248.0 from its neighbors' average",
+        "  #000000 at 6,7 was 240.4 from its neighbors' average",
+        "  #0055ff at 7,3 was 215.5 from its neighbors' average",
+        "  #0000aa at 6,2 was 215.5 from its neighbors' average",
+      ]
 
-    expect run_started("--size 6x5 --seed 1 --start 0,0=orange", 6, 5) == [
+    expect checked_lines(run_command("out --size 6x5 --seed 1 --start 0,0=orange"), 6, 5) == [
       "Placed 30 of the 64 colors of a 4x4x4 cube.",
       "Started 0,0 with #ffaa55",
       "The worst compromises, ringed in compromises.ppm:",
@@ -755,23 +759,24 @@ test "a start gets the dealt color that's nearest the one it names" with scenari
 test "a Started line follows the Added line" with scenarios {
   with_tool(() => {
     write_file("oi.pbm", word_oi)
-    expect run_started("--stencil oi.pbm --start 4,3=lime --auto-start", 5, 5) == [
-      "Placed 16 of the 27 colors of a 3x3x3 cube.",
-      "Added 2 starting points: 0,2 4,0",
-      "Started 4,3 with #00ff00",
-      "The worst compromises, ringed in compromises.ppm:",
-      "  #ff007f at 4,2 was 382.3 from its neighbors' average",
-      "  #0000ff at 2,2 was 284.9 from its neighbors' average",
-      "  #00ffff at 1,0 was 229.9 from its neighbors' average",
-      "  #007f7f at 4,4 was 180.3 from its neighbors' average",
-      "  #7f7fff at 2,3 was 179.6 from its neighbors' average",
-    ]
+    expect checked_lines(run_command("out --stencil oi.pbm --start 4,3=lime --auto-start"), 5, 5)
+      == [
+        "Placed 16 of the 27 colors of a 3x3x3 cube.",
+        "Added 2 starting points: 0,2 4,0",
+        "Started 4,3 with #00ff00",
+        "The worst compromises, ringed in compromises.ppm:",
+        "  #ff007f at 4,2 was 382.3 from its neighbors' average",
+        "  #0000ff at 2,2 was 284.9 from its neighbors' average",
+        "  #00ffff at 1,0 was 229.9 from its neighbors' average",
+        "  #007f7f at 4,4 was 180.3 from its neighbors' average",
+        "  #7f7fff at 2,3 was 179.6 from its neighbors' average",
+      ]
   })
 }
 
 test "of two colors that are as near, a start gets the one that's dealt earlier" with scenarios {
   with_tool(() => {
-    expect run_started("--size 9x3 --order light --start 4,1=#00bf00", 9, 3) == [
+    expect checked_lines(run_command("out --size 9x3 --order light --start 4,1=#00bf00"), 9, 3) == [
       "Placed all 27 colors of a 3x3x3 cube.",
       "Started 4,1 with #00ff00",
       "The worst compromises, ringed in compromises.ppm:",
@@ -782,7 +787,7 @@ test "of two colors that are as near, a start gets the one that's dealt earlier"
       "  #ff7f00 at 7,1 was 191.0 from its neighbors' average",
     ]
 
-    expect run_started("--size 9x3 --order dark --start 4,1=#00bf00", 9, 3) == [
+    expect checked_lines(run_command("out --size 9x3 --order dark --start 4,1=#00bf00"), 9, 3) == [
       "Placed all 27 colors of a 3x3x3 cube.",
       "Started 4,1 with #007f00",
       "The worst compromises, ringed in compromises.ppm:",
@@ -798,7 +803,11 @@ test "of two colors that are as near, a start gets the one that's dealt earlier"
 test "starts that name one color get different ones, and the print keeps its colors"
     with scenarios {
   with_tool(() => {
-    lines = run_started("--size 8x8 --order dark --start 7,7=blue --start 0,0=#00f", 8, 8)
+    lines = checked_lines(
+      run_command("out --size 8x8 --order dark --start 7,7=blue --start 0,0=#00f"),
+      8,
+      8,
+    )
     expect lines[1..3] == ["Started 7,7 with #0000ff", "Started 0,0 with #0000aa"]
     expect run_command("plain --size 8x8 --order dark").exit_code == 0
     expect Set.of(saved_colors("out/bloom.ppm", 8, 8))
@@ -808,7 +817,8 @@ test "starts that name one color get different ones, and the print keeps its col
 
 test "a start can't have the color of paper that shows" with scenarios {
   with_tool(() => {
-    lines = run_started("--size 4x3 --shape oval --order dark --start 1,1=black", 4, 3)
+    lines =
+      checked_lines(run_command("out --size 4x3 --shape oval --order dark --start 1,1=black"), 4, 3)
     expect lines[1].starts_with("Started 1,1 with #")
     expect painted(4, 3) == ".##. #### .##."
   })
@@ -836,7 +846,7 @@ test "a start takes just the colors that --paper does" with scenarios {
 
     expect not names_in(".").has("out")
     for name in ["BLUE", "#00f", "#0000ffff", "rgb(0,0,255)", "hsl(240,100%,50%)"] {
-      lines = run_started("--size 4x2 --paper={name} --start=1,1={name}", 4, 2)
+      lines = checked_lines(run_command("out --size 4x2 --paper={name} --start=1,1={name}"), 4, 2)
       expect lines[1] == "Started 1,1 with #0000ff"
     }
   })
