@@ -95,83 +95,84 @@ Each named color is looked for among all that are dealt. A thousand of them add 
 4096x4096.
 
 ## What's proved
-Which pixels the shape and the walls close, and which of a stencil's are dark, is only tested. These
-hold whichever they are.
+In all of the rules below, these parts are only tested:
+- The canvas's size, which pixels the shape and the walls close, and which of a stencil's are dark.
+- Reading the command line and printing the messages, including how a color or a point is written.
 
 **The stencil** (src/stencil.stet, src/canvas.stet and src/main.stet)
 - A pixel is open exactly if the shape and the walls leave it open, and the stencil's pixel under its
   center is dark, or light with `--invert`. On a boundary, that's the one to the right or below.
-- Reading the stencil writes nothing, and nothing is made, saved or removed until a check has found
-  that the stencil is out of the way. That this check sees through every path and link is only tested.
+- No file is made, saved or removed until the stencil has passed a check that the run won't replace
+  or remove it. That this check gives the right answer is only tested.
 
 **Added starting points** (src/plan.stet)
 - `--auto-start` adds exactly one to each area that has none of the artist's, and no others. So it's
   never refused for a walled-off area, nor for a point that it added.
-- Each is its area's pixel nearest the middle pixel of the area's box, and a tie goes to the first in
-  reading order.
-- The plan is made from the artist's points followed by the added ones, as if she had typed them all.
-  The order among the added ones, and printing them, are only tested.
+- Each is the pixel of its area that's nearest the middle pixel of the smallest box around that area.
+  A tie goes to the first in reading order.
+- The artist's points come first and then the added ones, as if she had typed them all.
+  The order among the added ones is only tested.
 
 **A start's color** (src/deck.stet, src/artwork.stet, src/report.stet and src/main.stet)
 - Naming colors doesn't change which ones are dealt. If none is named, their order is the same too.
-- A start that names a color gets the nearest that no earlier such start took, and a tie goes to the
-  one that would have been dealt earlier. The other colors keep their order.
-- A `Started` line is made for each such start, in the order given, with the color that the print has
-  at its point. Reading a color's name, and printing these lines, are only tested.
+- Starts that name a color choose in the order given, and each gets the nearest that's left. A tie
+  goes to the color that would have been dealt earlier. The other colors keep their order.
+- Each of those starts has a `Started` line, in the same order, made from the color that the print has
+  at its point.
 
 **Walled-off areas** (src/plan.stet, in the words of src/routes.stet)
 - A canvas is accepted only if each open pixel has a route, from neighbor to neighbor, from a
-  starting point. Until then no color is dealt and no file is touched.
+  starting point. Until then no color is dealt and no file is changed.
 - Every refusal of a canvas or a starting point is true. One for walled-off areas lists each area
   that's really cut off, once and with its size, and no other.
-- With the starting points that such a refusal names added to the artist's own, the canvas passes this
-  check. Printing them is only tested.
-- That check always comes to an answer.
+- If the artist adds the starting points that such a refusal names, no area is left walled off.
+- The search for walled-off areas always finishes.
 
 **The print** (src/artwork.stet and src/deck.stet, in the words of src/rules.stet)
-- An accepted canvas is refused its colors only if 24 bits don't have enough. Once they're dealt, the
-  bloom grows to the end: the edge never runs out, and no pixel is painted twice.
+- A canvas is refused for too few colors only if it needs more than all 16,777,216, counting one for
+  paper that shows. Once they're dealt, the bloom grows to the end, and no pixel is painted twice.
 - Every dealt color is on an open pixel, every open pixel has a dealt color, and the rest is paper.
   An open pixel's color is nowhere else in the print, not even as the paper's.
 - The starting points are painted first. Apart from those that starts got by name, colors are placed
-  in the order that they were dealt. The starting points, the order and the paper are those of the
-  options (src/main.stet).
+  in the order that they were dealt. That this is the order which `--order`, `--first-hue` and `--seed`
+  ask for is only tested.
+- The starting points and the paper are those that the artist chose (src/main.stet).
 - Each later color goes to a pixel on the edge, and no other pixel on the edge matches it better or
   wins a tie against it. Neighbors, their average and the distance between colors are as NOTES.md says.
 - Of two pixels that tie, exactly one wins, whichever is looked at first. Which one is only tested.
 
 **What's saved and listed** (src/main.stet, src/pictures.stet and src/compromises.stet)
 - A run that succeeds has saved the print, each stage and the map, all from the one bloom that it
-  grew. Each is a PPM that has every pixel of its picture in its place. That their names differ, so
-  that none replaces another, is only tested.
+  grew. Each is a PPM that has every pixel of its picture in its place. That none replaces another is
+  only tested, and fails if `bloom.ppm` is a symbolic link to a stage or the map (see REVIEWS.md).
 - Before a run saves any picture, it lists the folder and removes each file there that has a stage's
   name. It removes nothing else but the map, and nothing once it has begun to save.
 - A name counts as a stage's exactly if a stage of some count would be saved under it
   (src/stage_names.stet).
-- Before a run lists, removes or saves anything, it waits for the folder's lock, if the disk has locks.
+- Before a run removes or saves a picture, it waits for a lock, if the disk has locks. That this keeps
+  other runs out of the folder until it's done is only tested.
 - Stage 1 of 3 has the first quarter of the colors, rounded down, just where the print has them, and
   paper elsewhere. The other stages, and other numbers of them, go the same way.
 - The compromises that are picked for the list and the rings are the five worst, or all of them if
   there are fewer. The worst is first, and none is picked twice.
 
 The proofs don't cover running out of memory or stack, and they end where the bytes are handed to
-`io.save`. Outside the check of the plan and the making of the print, indexes and sums may be checked
-at run time, where a failed check would stop the program.
+`io.save`. The search for walled-off areas and the growing of the print are proved never to
+crash. Elsewhere, a bad index or a sum that's too large would stop the program.
 
 ## What's only tested
 - The same command gives the same print, in later builds too. src/main.tests and
   test/kept-prints.sh pin prints of every shape and order, and other tests pin the shuffle and the
   order of ties.
 - The shapes and the walls, which are compared pixel by pixel with models in exact arithmetic.
-- Reading a stencil's file and refusing a bad one, and the canvas's size when there's a stencil.
+- Reading a stencil's file and refusing a bad one.
 - That a print is never left beside another's map or stages: not by a failing disk, a kill or a power
   cut, nor by two runs at once on a disk that has locks.
 - Telling a file from a subfolder, a pipe or a link, and stopping at a write-protected picture.
 - That the default starting point is the nearest to the middle pixel.
 - That the cube is the smallest that will do, and the hue and lightness that the deck is sorted by.
 - The map's glow and its rings.
-- The command line, the files' names, the exit codes, and how the caption, refusals and compromises
-  are printed.
+- The files' names and the exit codes.
 
 Small blooms are also compared, placement by placement, with a model that has no index.
 slow/whole-cube.sh counts the colors in a 4096x4096 print, and pins it.
