@@ -54,3 +54,53 @@ Each of these was seen, and looks deliberate or is a known gap.
   --wall 0,0:199,199 --wall 0,3:199,196` is refused for 64 of them.
 - **Rounding closes pixels on the rim of a ring's hole.** A 25x25 ring has 412 open pixels, and would
   have 420 in exact arithmetic.
+
+## 2027-01-08, a second review, at 8ab6e37
+The code is the same as in the first review, so its bug still stands.
+
+### What was tried
+- What the first review's model took on trust or left out, but for the order of ties. For 400 small
+  blooms, with a stage for every pixel, a separate model checked the cube, the order by hue or
+  lightness, `--first-hue`, the map's rings and that a worse match never glows less. All agreed.
+- 900 walls with ends up to two billion pixels off the canvas. All matched exact arithmetic.
+- 600 random commands against builds of 5192507 and 26b7757 (NOTES.md's rules 4 and 12). The exit
+  codes were the same, and so was every picture of the 362 that succeeded.
+- The largest canvases: strips of 16,777,216x1, 1x16,777,216 and 67,108,864x1, and 16.7 million areas
+  at 8192x8192. At 4096x4096, a dithered picture, a comb, a mesh, dots, dashes and 1,000 crossing
+  walls. None crashed or took over 2 GB, and only the dashes took over 75 seconds.
+- About 40 ways to write the folder, repeated options, 3,000 stages, pipes and looping links with a
+  picture's name, files that resemble a save's leftovers, a limit on file size and closed outputs.
+- Write-protected pictures are still untried, since this review also ran as root.
+
+### Bugs
+1. **A folder whose path ends in `/.` gets no pictures, and that's found only after the bloom has
+   grown.** A script can easily write one, as `"$PWD/$(dirname word.pbm)"` does.
+
+       mkdir out
+       bloom out/. --size 4x4
+
+   The right answer is the pictures in `out`, and exit code 0. README.md says that a run saves them in
+   the folder that it names, and `out/.` is a writable folder. `out`, `out/./`, `out/..` and `.` all
+   work. The program saves nothing, and exits with 3 and a message that names no folder:
+
+       bloom: "(an invalid path, such as one with a name that's empty, . or .., or contains a slash)": the path or the operation is invalid
+
+   `./.`, `../.` and `"$PWD/."` go the same way. At 4096x4096 it failed after 46 seconds of work. An
+   earlier run's pictures are left as they were.
+
+### For the owner to decide
+Each of these was seen, and an owner could fairly have wanted it or put up with it.
+
+- **A second `--wall-width` changes every wall, without a word.** `--wall-width 1 --wall 0,10:40,10
+  --wall-width 9 --wall 0,50:40,50` makes both walls 9 thick. Nor is anything said when `--first-hue`
+  is given with `--order light`, where it does nothing.
+- **A stencil in a linked subfolder is refused.** If `stencils` is a symbolic link to a folder
+  elsewhere, `bloom . --stencil stencils/s.pbm` says "access is denied", and tells the artist to edit
+  package.stet. NOTES.md speaks only of a stencil that's itself a link.
+- **A dithered stencil without `--auto-start` floods the terminal,** since every area is reported. One
+  of 4096x4096 gave 2.9 million lines, or 244 MB, with the offer of `--auto-start` last.
+- **Millions of tiny areas can take minutes in hue order.** A 4096x4096 stencil of 3x1 dashes, one
+  pixel apart, took 151 seconds with `--auto-start`, against 15 with `--order shuffle`. The whole cube
+  has over twice the pixels, and grew in 46. 100,000 dots of 10x10 took 12.
+- **`flock out bloom out` hangs,** since the program waits for the same lock that `flock` holds.
+  It was stopped after 3 seconds, on a print of 8x8.
