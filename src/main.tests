@@ -457,6 +457,26 @@ test "a write-protected picture stops a run before any picture is changed" with 
   })
 }
 
+fn make_link(at: Str, target: Str) {
+  main_host().run_function(() => {
+    file_details.make_symlink_below(io.Folder.open_to_edit("."), at, target) catch e {
+      panic("the link should be made: {e}")
+    }
+  })
+}
+
+test "a print takes the place of a link, and the kept print that it led to stays" with scenarios {
+  target = each("kept/best.ppm", "stage-2-of-3.ppm", "stage-2-of-8.ppm", "compromises.ppm", "gone")
+  with_tool(() => {
+    write_file("out/kept/best.ppm", "mine")
+    make_link("out/bloom.ppm", target)
+    expect run_command("out --size 16x16 --seed 7") == run_command("new --size 16x16 --seed 7")
+    expect read_file("out/kept/best.ppm") == "mine"
+    expect saved_colors("out/bloom.ppm", 16, 16) == saved_colors("new/bloom.ppm", 16, 16)
+    expect names_in("out").filter(name => name != "kept") == names_in("new")
+  })
+}
+
 const word_oi = "P1\n# the word Oi\n5 5\n11101\n10100\n10101\n10101\n11101\n"
 
 // The rows of the print, with # for a color and . for black paper.
