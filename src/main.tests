@@ -477,6 +477,127 @@ test "a print takes the place of a link, and the kept print that it led to stays
   })
 }
 
+// What an artist might have in and around her folder. A run with one stage saves the first three.
+table Spot      | path: Str {
+  print         | "out/bloom.ppm"
+  stage         | "out/stage-1-of-1.ppm"
+  map           | "out/compromises.ppm"
+  earlier_stage | "out/stage-2-of-8.ppm"
+  beside        | "out/mine.ppm"
+  below         | "out/kept/best.ppm"
+  outside       | "outside.ppm"
+}
+
+type Thing = file | protected_file | subfolder | link(Spot) | hard_link(Spot)
+type Clutter = Map<Spot, Thing>
+
+fn put_in_place(clutter: Clutter) {
+  main_host().run_function(() => {
+    {
+      here = io.Folder.open_to_edit(".")
+      here.make_folders("out/kept")
+      for spot, thing in clutter {
+        match thing {
+          :subfolder => here.make_folders(spot.path)
+          :link(target) => {
+            up = "../".repeat(spot.path.count("/"))
+            file_details.make_symlink_below(here, spot.path, "{up}{target.path}")
+          }
+          :hard_link(twin) if clutter.get(twin) == :file and here.exists(twin.path) =>
+            file_details.make_hard_link_in(here, twin.path, spot.path)
+          :file | :hard_link(_) => here.save(spot.path, spot.name)
+          :protected_file => here.save(spot.path, spot.name, mode: 0o444)
+        }
+      }
+    } catch e {
+      panic("the folder should be filled: {e}")
+    }
+  })
+}
+
+type Found = nothing | subfolder | link(List<u8>) | file(contents: List<u8>, mode: Int)
+
+// Follows no link.
+fn look_at(path: Str) -> Found {
+  main_host().run_function(() => {
+    {
+      here = io.Folder.open_to_read(".")
+      details = file_details.metadata_in(here, path) else return Found.nothing
+      match details.kind {
+        :folder => Found.subfolder
+        :link => Found.link(file_details.link_target_in(here, path))
+        else => Found.file(here.read(path), details.mode)
+      }
+    } catch e {
+      panic("the folder should be readable: {e}")
+    }
+  })
+}
+
+type End = replaceable | subfolder | off_limits
+
+// Where the links from `first` end.
+fn follow(clutter: Clutter, first: Spot) -> End {
+  var spot = first
+  for _ in Spot.all {
+    if spot == :outside { return :off_limits }
+    thing = clutter.get(spot) else return :replaceable
+    match thing {
+      :file | :hard_link(_) => return :replaceable
+      :protected_file => return :off_limits
+      :subfolder => return :subfolder
+      :link(target) => spot = target
+    }
+  }
+
+  :off_limits  // They go round in a loop.
+}
+
+fn check_run_among(clutter: Clutter) {
+  saved = [Spot.print, :stage, :map]
+  can_save = saved.all(spot => follow(clutter, spot) == :replaceable)
+    and follow(clutter, :earlier_stage) != :off_limits
+
+  put_in_place(clutter)
+  var expected = Map.of(Spot.all, spot => (spot, look_at(spot.path)))
+  if can_save {
+    expect run_command("new/out --size 2x2 --stages 1").exit_code == 0
+    for spot in saved { expected[spot] = look_at("new/{spot.path}") }
+    if follow(clutter, :earlier_stage) == :replaceable { expected[:earlier_stage] = :nothing }
+  }
+
+  expect run_command("out --size 2x2 --stages 1").exit_code == if can_save { 0 } else { 3 }
+  for spot, found in expected { expect look_at(spot.path) == found }
+}
+
+test "whatever is in the folder, a run saves its own pictures and changes nothing else" (
+  clutter: Clutter,
+) with scenarios {
+  with_tool(() => check_run_among(clutter))
+}
+
+test "whatever a picture's name links to, the same holds" with scenarios {
+  (picture, target) = (each(Spot.print, :stage, :map, :earlier_stage), each(Spot.all))
+  thing: Thing? = each(none, :file, :protected_file, :subfolder, :link(:below), :link(picture))
+  var clutter = Map<Spot, Thing>()
+  if thing is some(there) { clutter[target] = there }
+  clutter[picture] = :link(target)
+  with_tool(() => check_run_among(clutter))
+}
+
+test "whatever stops a run, bloom.ppm is still the link or else the whole print" with scenarios {
+  with_tool(() => {
+    put_in_place(Map.of_pairs([(Spot.below, Thing.file), (Spot.print, Thing.link(:below))]))
+    (link, kept) = (look_at("out/bloom.ppm"), look_at("out/kept/best.ppm"))
+    expect run_command("undisturbed --size 4x2 --stages 0").exit_code == 0
+
+    result = simulate(() => run_command("out --size 4x2 --stages 0"))
+    left = look_at("out/bloom.ppm")
+    expect left == look_at("undisturbed/bloom.ppm") or (left == link and result.exit_code != 0)
+    expect look_at("out/kept/best.ppm") == kept
+  })
+}
+
 const word_oi = "P1\n# the word Oi\n5 5\n11101\n10100\n10101\n10101\n11101\n"
 
 // The rows of the print, with # for a color and . for black paper.
