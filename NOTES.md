@@ -16,6 +16,8 @@
 10. With `--auto-start` I'm never refused for a walled-off area, and my print is the one I'd get by typing the added points as `--start` after my own.
 11. The color that a `Started` line gives is the one at that point in my print.
 12. A command that names no start's color gives the same pictures as before starts could have colors, pixel for pixel.
+13. After a run that succeeds, `bloom.ppm` is the finished print, whatever was in my folder before.
+14. A run changes no file of my own, even one that a picture's name links to.
 
 ## Other rules that an artist would notice
 - The cube is the smallest that has enough colors, and the seed picks which of them are left out.
@@ -36,7 +38,7 @@
 - Without `--size`, the canvas has the stencil's size. With it, each canvas pixel takes the stencil pixel under its center, or on a boundary the one to the right or below. Walls and starts are in canvas pixels.
 - A stencil is refused with 1 if it can't be read, isn't such a picture, is cut short, has a value above its maximum, has no pixels or more than a canvas may, or would be replaced or removed by this run, however its path is written.
 - A stencil that's a symbolic link inside the pictures' folder, and leads out of it, is refused with 1. Naming the file itself works.
-- A hard link to one of the folder's pictures may be a stencil, since the run leaves it as it was. So may a file that a stage or the map is only a symbolic link to, unless the stencil is itself named by a symbolic link, which might lead through that one.
+- A hard link to one of the folder's pictures may be a stencil, since the run leaves it as it was. So may a file that the print, a stage or the map is only a symbolic link to, unless the stencil is itself named by a symbolic link, which might lead through that one.
 - A comment in a stencil counts as one space, together with the CR or LF that ends it. So binary pixels begin right after a comment that touches the header's last number. Plain pixels may have comments between them.
 - A pixel is inside a shape if its center is. The shapes stretch to the canvas's sides, and a ring's hole is two fifths as wide and as high as the ring.
 - Rounding decides whether a pixel whose center is exactly on the rim of a ring's hole is open. A few are closed at some odd sizes, such as eight at 25x25.
@@ -46,7 +48,8 @@
 - A canvas has at most 67,108,864 pixels, and no more of them may be open than there are colors.
 - A compromise is measured when its color is placed, and not against the neighbors that it ends up with. The map's glow is relative to that print's worst one.
 - A stage is a file directly in the folder, with a name that some run could have written, such as `stage-02-of-12.ppm` but not `stage-2-of-12.ppm` or `stage-9-of-8.ppm`. A subfolder stays whatever its name, and if it has the name of a picture that's to be saved, the run exits with 3.
-- A symbolic link with a stage's name is removed if it leads to a file or to nothing, and what it leads to never is. One that leads to a subfolder stays. One that leads out of the folder can't be checked, so the run exits with 3 and changes no picture.
+- A symbolic link with a stage's name is removed if it leads to a file or to nothing, and what it leads to never is. One that leads to a subfolder stays. One that leads out of the folder, even to come back in, can't be checked, so the run exits with 3 and changes no picture.
+- If `bloom.ppm` is a symbolic link to a file or a missing name, in the folder or below it, the print takes the link's place in one step, as an ordinary file with a new file's permissions. What it led to stays, unless that's a stage or the map. If it leads to a subfolder, a pipe or a write-protected file, through a file as if that were a folder, out of the folder or round in a loop, the run exits with 3 and changes no picture.
 - The earlier map and stages, of any count, are removed before the print is saved, even with `--stages 0`. So a run that stops partway may leave some missing. The new ones get a new file's permissions.
 - The print is replaced as a whole. If it, the map or any stage is write-protected, the run exits with 3 and changes no picture. A refused canvas or stencil, or a bad command line, removes nothing.
 - Runs that share a folder take turns at saving, unless its disk has no locks. The last to save wins.

@@ -20,7 +20,8 @@ Each saves these in the folder that it names, and prints its five worst compromi
 | `compromises.ppm` | A faint copy of the print, where poorer matches glow red, then yellow, then white. The five worst are ringed. |
 
 A run removes an earlier run's stages from the folder, however many there were. To keep one, rename
-it or move it to a subfolder.
+it or move it to a subfolder. If a picture's name is a symbolic link to a file that you've kept in the
+folder or below it, the new picture takes the link's place, and the kept file stays as it was.
 
 `--help` lists the options. The top left pixel is 0,0. The default 512x512 canvas holds a whole
 64x64x64 cube, and takes under a second. `--size 4096x4096` holds all 16,777,216 colors, and takes
@@ -144,7 +145,9 @@ In all of the rules below, these parts are only tested:
 **What's saved and listed** (src/main.stet, src/pictures.stet and src/compromises.stet)
 - A run that succeeds has saved the print, each stage and the map, all from the one bloom that it
   grew. Each is a PPM that has every pixel of its picture in its place. That none replaces another is
-  only tested, and fails if `bloom.ppm` is a symbolic link to a stage or the map (see REVIEWS.md).
+  only tested.
+- Every picture is saved by a call that's told to replace a symbolic link, and not to write through
+  it. That this spares what the link leads to is only tested.
 - Before a run saves any picture, it lists the folder and removes each file there that has a stage's
   name. It removes nothing else but the map, and nothing once it has begun to save.
 - A name counts as a stage's exactly if a stage of some count would be saved under it
@@ -156,9 +159,10 @@ In all of the rules below, these parts are only tested:
 - The compromises that are picked for the list and the rings are the five worst, or all of them if
   there are fewer. The worst is first, and none is picked twice.
 
-The proofs don't cover running out of memory or stack, and they end where the bytes are handed to
-`io.save`. The search for walled-off areas and the growing of the print are proved never to
-crash. Elsewhere, a bad index or a sum that's too large would stop the program.
+The proofs don't cover running out of memory or stack, and they end where a picture's bytes are
+handed to `replace_file`, in src/main.stet. That it writes those bytes is only tested. The search for
+walled-off areas and the growing of the print are proved never to crash. Elsewhere, a bad index or a
+sum that's too large would stop the program.
 
 ## What's only tested
 - The same command gives the same print, in later builds too. src/main.tests and

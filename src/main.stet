@@ -1,5 +1,6 @@
 // The command: reads the artist's choices, grows the bloom and saves the pictures.
 import cli
+import file_changes { SaveBatch, SaveOptions }
 import file_details
 import file_trees
 import io
@@ -53,7 +54,7 @@ Options is cli.Cli {
 // No work begins, and no file is touched, until the canvas is found to have no walled-off area.
 claim before deck.deal(_, _, _) { Plan.new returned _ }
 claim before io.make_folders(_, _) { Plan.new returned _ and deck.deal returned _ }
-claim before save(_, _) { artwork.make returned _ }
+claim before save(_, _, _) { artwork.make returned _ }
 claim before save_pictures(_, _, _, _) { artwork.make returned _ }
 claim never uses files except [netpbm.read_dark_pixels, would_lose, io.make_folders, save_pictures]
 
@@ -188,14 +189,15 @@ fn would_lose(file: Path, folder: Path) -> Bool {
 
   // While another run saves, a picture may be missing, or be replaced between two looks at it.
   _turn = wait_for_turn(folder)
-  if leads_to_same_place(file, print_path(folder)) { return true }
 
   // A save also clears away the hidden files that a killed one left.
   leftovers = io.list_names(folder).filter(name => file_trees.is_unfinished(name))
-  removed = find_stages(folder) + [map_path(folder)] + leftovers.map(name => path_in(folder, name))
+  lost = find_stages(folder)
+    + [print_path(folder), map_path(folder)]
+    + leftovers.map(name => path_in(folder, name))
 
-  // Removing a link spares what it leads to, but `file` may be that link, or lead through it.
-  removed.any(path => leads_to_same_place(file, path) and (is_link(file) or not is_link(path)))
+  // What a link leads to is spared, but `file` may be that link, or lead through it.
+  lost.any(path => leads_to_same_place(file, path) and (is_link(file) or not is_link(path)))
 }
 
 // A hard link is a place of its own, since it keeps its contents when another is replaced.
@@ -233,26 +235,26 @@ spec fn are_the_worst(listed: [Placement], art: Artwork) -> Bool {
 }
 
 fn save_pictures(folder: Path, art: Artwork, stages: Size, worst: [Placement]) {
-  claim if succeeds { was_saved(print_path(folder), art.picture) }
+  claim if succeeds { was_saved(folder, print_path(folder), art.picture) }
   claim if succeeds {
     every number in 1..=stages {
-      was_saved(stage_path(folder, number, stages), art.stage(number, stages))
+      was_saved(folder, stage_path(folder, number, stages), art.stage(number, stages))
     }
   }
 
   claim if succeeds {
-    was_saved(map_path(folder), compromises.map(art.picture.size, art.placements, worst))
+    was_saved(folder, map_path(folder), compromises.map(art.picture.size, art.placements, worst))
   }
 
   claim save.calls.size <= stages + 2
 
   // A run waits for its turn at the folder, if the disk has locks.
-  claim before save(_, _) { has_waited_for_turn() }
+  claim before save(_, _, _) { has_waited_for_turn() }
   claim before io.list_names(_) { has_waited_for_turn() }
   claim before io.remove(_, _) { has_waited_for_turn() }
 
   // Every stage in the folder has gone before the first picture is saved.
-  claim before save(_, _) {
+  claim before save(_, _, _) {
     any io.list_names(listed) returned names {
       listed == folder and every name in names {
         if path_in(folder, name) returns path {
@@ -275,14 +277,14 @@ fn save_pictures(folder: Path, art: Artwork, stages: Size, worst: [Placement]) {
 
   _turn = wait_for_turn(folder)
   remove_earlier_stages_and_map(folder, stages)
-  save(print_path(folder), art.picture)
+  save(folder, print_path(folder), art.picture)
   for number in 1..=stages {
-    invariant was_saved(print_path(folder), art.picture)
+    invariant was_saved(folder, print_path(folder), art.picture)
 
-    save(stage_path(folder, number, stages), art.stage(number, stages))
+    save(folder, stage_path(folder, number, stages), art.stage(number, stages))
   }
 
-  save(map_path(folder), compromises.map(art.picture.size, art.placements, worst))
+  save(folder, map_path(folder), compromises.map(art.picture.size, art.placements, worst))
 }
 
 // Keeps other runs out of the folder until the result is dropped. A disk with no locks can't, but
@@ -351,8 +353,10 @@ fn check_writable(path: Path) {
   _ = io.open_to_write(path, create: false) catch io.Error { reason: :missing, .. } { return }
 }
 
-spec fn was_saved(path: Path, picture: Grid<Color>) -> Bool {
-  any io.save(saved, bytes, _) returned _ { saved == path and pictures.is_ppm_of(bytes, picture) }
+spec fn was_saved(folder: Path, path: Path, picture: Grid<Color>) -> Bool {
+  any replace_file(place, saved, bytes) returned _ {
+    place == folder and saved == path and pictures.is_ppm_of(bytes, picture)
+  }
 }
 
 fn path_in(folder: Path, name: Str) -> Path { "{folder}/{name}" }
@@ -363,7 +367,32 @@ fn stage_path(folder: Path, number: Int, count: Int) -> Path {
   path_in(folder, stage_name(number, count))
 }
 
-fn save(path: Path, picture: Grid<Color>) { io.save(path, pictures.ppm(picture)) }
+fn save(folder: Path, path: Path, picture: Grid<Color>) {
+  replace_file(folder, path, pictures.ppm(picture))
+}
+
+// Puts an ordinary file at `path`, which is directly in `folder`. It takes the place of a symbolic
+// link in one step, where `io.save` would write through the link.
+fn replace_file(folder: Path, path: Path, bytes: [u8]) {
+  claim before SaveBatch.stage(_, opened, name, options, _) {
+    any io.Folder.open_to_edit(place) returned given {
+      place == folder and identical(opened, given)
+    }
+      and path.name()?.text() == name
+      and options.overwrite == :link
+  }
+
+  claim if succeeds {
+    SaveBatch.stage returned _ and file_changes.save_many returned _
+  }
+
+  claim never uses files except [io.Folder.open_to_edit, file_changes.save_many, SaveBatch.stage]
+
+  name = path.name()?.text() else panic("a picture's path ends in its name")
+  opened = io.Folder.open_to_edit(folder)
+  options = SaveOptions { mode: 0o666, overwrite: :link }
+  file_changes.save_many((edit batch) => batch.stage(opened, name, options, add => add(bytes)))
+}
 
 fn refuse(reasons: [Text]) -> u8 {
   for reason in reasons { io.print_error("bloom: {reason}") }

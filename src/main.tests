@@ -488,8 +488,15 @@ table Spot      | path: Str {
   outside       | "outside.ppm"
 }
 
-type Thing = file | protected_file | subfolder | link(Spot) | hard_link(Spot)
+// A detour is a symbolic link that's written by way of the folder above, as in ../out/mine.ppm.
+type Thing = file | protected_file | subfolder | link(Spot) | detour(Spot) | hard_link(Spot)
 type Clutter = Map<Spot, Thing>
+
+// The path of `to` from the folder that holds `at`, by way of `top` if that holds them both.
+fn relative_path(at: Spot, to: Spot, top: Str) -> Text {
+  common = if at.path.starts_with(top) and to.path.starts_with(top) { top } else { "" }
+  "../".repeat(at.path.trim_prefix(common).count("/")) + to.path.trim_prefix(common)
+}
 
 fn put_in_place(clutter: Clutter) {
   main_host().run_function(() => {
@@ -499,16 +506,18 @@ fn put_in_place(clutter: Clutter) {
       for spot, thing in clutter {
         match thing {
           :subfolder => here.make_folders(spot.path)
-          :link(target) => {
-            up = "../".repeat(spot.path.count("/"))
-            file_details.make_symlink_below(here, spot.path, "{up}{target.path}")
-          }
+          :link(target) =>
+            file_details.make_symlink_below(here, spot.path, relative_path(spot, target, "out/"))
+          :detour(target) =>
+            file_details.make_symlink_below(here, spot.path, relative_path(spot, target, ""))
           :hard_link(twin) if clutter.get(twin) == :file and here.exists(twin.path) =>
             file_details.make_hard_link_in(here, twin.path, spot.path)
           :file | :hard_link(_) => here.save(spot.path, spot.name)
           :protected_file => here.save(spot.path, spot.name, mode: 0o444)
         }
       }
+
+      here.sync_tree()
     } catch e {
       panic("the folder should be filled: {e}")
     }
@@ -536,17 +545,18 @@ fn look_at(path: Str) -> Found {
 
 type End = replaceable | subfolder | off_limits
 
-// Where the links from `first` end.
+// Where the links from `first` end. Only a stage's have to stay in the folder all the way.
 fn follow(clutter: Clutter, first: Spot) -> End {
   var spot = first
   for _ in Spot.all {
-    if spot == :outside { return :off_limits }
-    thing = clutter.get(spot) else return :replaceable
-    match thing {
+    // A name with nothing at it does as well as a file.
+    match clutter.get(spot) else Thing.file {
+      :detour(_) | :link(:outside) if first is :stage | :earlier_stage => return :off_limits
+      :link(target) | :detour(target) => spot = target
+      _ if spot == :outside => return :off_limits
       :file | :hard_link(_) => return :replaceable
       :protected_file => return :off_limits
       :subfolder => return :subfolder
-      :link(target) => spot = target
     }
   }
 
@@ -581,7 +591,7 @@ test "whatever a picture's name links to, the same holds" with scenarios {
   thing: Thing? = each(none, :file, :protected_file, :subfolder, :link(:below), :link(picture))
   var clutter = Map<Spot, Thing>()
   if thing is some(there) { clutter[target] = there }
-  clutter[picture] = :link(target)
+  clutter[picture] = each(Thing.link(target), :detour(target))
   with_tool(() => check_run_among(clutter))
 }
 
@@ -595,6 +605,18 @@ test "whatever stops a run, bloom.ppm is still the link or else the whole print"
     left = look_at("out/bloom.ppm")
     expect left == look_at("undisturbed/bloom.ppm") or (left == link and result.exit_code != 0)
     expect look_at("out/kept/best.ppm") == kept
+  })
+}
+
+test "a print that's an ordinary file keeps its permissions" with scenarios {
+  with_tool(() => {
+    write_file("out/bloom.ppm", "old")
+    main_host().run_function(() => {
+      file_details.chmod("out/bloom.ppm", 0o640) catch _ { panic("the print should be there") }
+    })
+
+    expect run_command("out --size 2x2").exit_code == 0
+    expect look_at("out/bloom.ppm") is :file(_, 0o640)
   })
 }
 

@@ -15,16 +15,20 @@ mkfifo out/stage-4-of-8.ppm
 
 # A link that leads out of the folder stops the run before anything is changed.
 echo mine > outside
-ln -s ../outside out/stage-5-of-8.ppm
-ls -AF out > before
-code=0
-"$PROGRAM" out --size 2x2 2> said || code=$?
-[ "$code" -eq 3 ]
-grep -q stage-5-of-8.ppm said
-ls -AF out | cmp - before
-rm out/stage-5-of-8.ppm
+for name in stage-5-of-8.ppm bloom.ppm; do
+  ln -s ../outside "out/$name"
+  ls -AF out > before
+  code=0
+  "$PROGRAM" out --size 2x2 2> said || code=$?
+  [ "$code" -eq 3 ]
+  grep -q "$name" said
+  ls -AF out | cmp - before
+  rm "out/$name"
+done
 
+ln -s "$PWD/out/kept/best.ppm" out/bloom.ppm
 "$PROGRAM" out --size 2x2 > said
+[ ! -L out/bloom.ppm ]
 for stage in 1-of-3 2-of-3 1-of-8 2-of-8; do [ ! -L "out/stage-$stage.ppm" ]; done
 [ -d out/stage-3-of-8.ppm ]
 [ -p out/stage-4-of-8.ppm ]

@@ -35,9 +35,7 @@ for name in bloom.ppm compromises.ppm stage-2-of-8.ppm; do
   cp original out/kept/mine
   ln -sf kept/mine "out/$name"
   for stencil in "out/$name" link; do refused out "$stencil" replaced; done
-
-  # The print is saved through a link, but the others' links are just removed.
-  if [ "$name" = bloom.ppm ]; then refused out out/kept/mine replaced; else spared out/kept/mine; fi
+  spared out/kept/mine
   rm -f "out/$name"
 done
 
