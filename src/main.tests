@@ -779,6 +779,48 @@ test "nor can another run that's saving over it" with scenarios {
   })
 }
 
+test "a folder that ends in /. gets its pictures" with scenarios {
+  one_pixel = CommandResult { stdout: "Placed 1 of the 8 colors of a 2x2x2 cube.\n" }
+  with_tool(() => {
+    write_file("out/notes.txt", "mine\n")
+    expect run_command("out/. --size 4x4") == CommandResult {
+      stdout: "Placed 16 of the 27 colors of a 3x3x3 cube.\n"
+        + "The worst compromises, ringed in compromises.ppm:\n"
+        + "  #ffffff at 1,2 was 441.7 from its neighbors' average\n"
+        + "  #00ffff at 2,1 was 220.5 from its neighbors' average\n"
+        + "  #00ff00 at 3,3 was 201.4 from its neighbors' average\n"
+        + "  #0000ff at 2,0 was 196.3 from its neighbors' average\n"
+        + "  #7f007f at 3,2 was 190.8 from its neighbors' average\n",
+    }
+
+    write_file("plain/notes.txt", "mine\n")
+    expect run_command("plain --size 4x4").exit_code == 0
+    expect pictures_in("out") == pictures_in("plain")
+    expect run_command("copy --stencil out/bloom.ppm --auto-start").stdout.lines() == [
+      "Placed 9 of the 27 colors of a 3x3x3 cube.",
+      "Added 1 starting point: 2,2",
+      "The worst compromises, ringed in compromises.ppm:",
+      "  #ff007f at 2,3 was 298.5 from its neighbors' average",
+      "  #ff00ff at 0,1 was 191.0 from its neighbors' average",
+      "  #7f007f at 3,0 was 190.7 from its neighbors' average",
+      "  #00ff00 at 3,2 was 180.3 from its neighbors' average",
+      "  #007f7f at 3,1 was 156.0 from its neighbors' average",
+    ]
+
+    write_file("out/stage-2-of-8.ppm", one_dark_pixel)
+    expect run_command("out/. --stencil out/stage-2-of-8.ppm") == in_the_way("out/stage-2-of-8.ppm")
+
+    expect run_command("new/deeper/./. --size 1x1") == one_pixel
+    expect run_command("dot --size 1x1") == one_pixel
+    expect pictures_in("new/deeper") == pictures_in("dot")
+
+    write_file("dot.pbm", "P1\n2 1\n10\n")
+    expect run_command("./. --stencil dot.pbm") == one_pixel
+    expect run_command("dot --stencil dot.pbm") == one_pixel
+    for name, picture in pictures_in("dot") { expect read_file_bytes(name) == picture }
+  })
+}
+
 test "--auto-start starts every letter" with scenarios {
   with_tool(() => {
     write_file("oi.pbm", word_oi)
