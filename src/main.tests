@@ -821,6 +821,49 @@ test "a folder that ends in /. gets its pictures" with scenarios {
   })
 }
 
+// What can follow a folder's path and still name that folder.
+table Tail | text: Str {
+  slash    | "/"
+  dot      | "/."
+}
+
+type Tails = List<Tail> where it.size <= 5
+
+test "a folder is made, cleared and guarded alike, however its path ends" (tails: Tails)
+    with scenarios {
+  folder = "new/out" + tails.map(tail => tail.text).join("")
+  with_tool(() => {
+    for options in [
+      "--size 3x3 --stages 2",
+      "--stencil FOLDER/bloom.ppm",
+      "--stencil FOLDER/stage-1-of-2.ppm",
+      "--stencil FOLDER/compromises.ppm",
+      "--size 4x2 --stages 1",
+    ] {
+      result = run_command("{folder} {options.replace("FOLDER", "new/out")}")
+      plain = run_command("plain {options.replace("FOLDER", "plain")}")
+      expect result == CommandResult { ..plain, stderr: plain.stderr.replace("plain", "new/out") }
+      expect pictures_in("new/out") == pictures_in("plain")
+    }
+  })
+}
+
+test "a failure is reported the same with /. as without" with scenarios {
+  (folder, tail) = (each("file", "file/below", "out"), each("/.", "/./."))
+  with_tool(() => {
+    write_file("out/stage-1-of-3.ppm/notes.txt", "mine")
+    plain = run_command("{folder} --size 2x2")
+    expect plain.exit_code == 3 and run_command("{folder}{tail} --size 2x2") == plain
+  })
+}
+
+test "runs take turns in a folder, however its path ends" with scenarios {
+  with_tool(() => {
+    expect run_command("out/. --size 2x2 --stages 0").exit_code == 0
+    check_concurrent("out --size 3x3 --stages 1", "out/. --size 4x2 --stages 2")
+  })
+}
+
 test "--auto-start starts every letter" with scenarios {
   with_tool(() => {
     write_file("oi.pbm", word_oi)
