@@ -52,4 +52,5 @@
 - If `bloom.ppm` is a symbolic link to a file or a missing name, in the folder or below it, the print takes the link's place in one step, as an ordinary file with a new file's permissions. What it led to stays, unless that's a stage or the map. If it leads to a subfolder, a pipe or a write-protected file, through a file as if that were a folder, out of the folder or round in a loop, the run exits with 3 and changes no picture.
 - The earlier map and stages, of any count, are removed before the print is saved, even with `--stages 0`. So a run that stops partway may leave some missing. The new ones get a new file's permissions.
 - The print is replaced as a whole. If it, the map or any stage is write-protected, the run exits with 3 and changes no picture. A refused canvas or stencil, or a bad command line, removes nothing.
+- A folder that's written with `/.` at its end, once or more, acts as it does without. A message names it as if it ended in `/`.
 - Runs that share a folder take turns at saving, unless its disk has no locks. The last to save wins.

@@ -98,7 +98,8 @@ Each named color is looked for among all that are dealt. A thousand of them add 
 ## What's proved
 In all of the rules below, these parts are only tested:
 - The canvas's size, which pixels the shape and the walls close, and which of a stencil's are dark.
-- Reading the command line and printing the messages, including how a color or a point is written.
+- Reading the command line and printing the messages, including how a color, a point or the folder is
+  written.
 
 **The stencil** (src/stencil.stet, src/canvas.stet and src/main.stet)
 - A pixel is open exactly if the shape and the walls leave it open, and the stencil's pixel under its

@@ -51,6 +51,11 @@ Options is cli.Cli {
   paper as "--paper COLOR"
 }
 
+// A Path that ends in /. is invalid once a name is joined to it, unless it gets a slash first.
+fn Options.folder_path(self) -> Path {
+  if @folder.text().ends_with("/.") { "{@folder.setting()}/" } else { @folder.path() }
+}
+
 // No work begins, and no file is touched, until the canvas is found to have no walled-off area.
 claim before deck.deal(_, _, _) { Plan.new returned _ }
 claim before io.make_folders(_, _) { Plan.new returned _ and deck.deal returned _ }
@@ -108,7 +113,7 @@ fn run(options: Options) {
     last artwork.make returned made
       and identical(art, made)
       and are_the_worst(ringed, art)
-      and folder == options.folder.path()
+      and folder == options.folder_path()
       and stages == options.stages
   }
 
@@ -135,7 +140,7 @@ fn run(options: Options) {
   dealt = deck.deal(plan.canvas.open_count(), reserved, dealing).granting(wishes)
 
   // A large bloom takes a while, so a bad folder should be found first.
-  folder = options.folder.path()
+  folder = options.folder_path()
   io.make_folders(folder)
 
   art = artwork.make(plan, dealt, options.paper)
@@ -150,7 +155,7 @@ fn run(options: Options) {
 
 spec fn was_stencil_found_safe(options: Options) -> Bool {
   if options.stencil is some(file) {
-    would_lose(file.path(), options.folder.path()) returned false
+    would_lose(file.path(), options.folder_path()) returned false
   }
 }
 
@@ -174,7 +179,7 @@ fn load_stencil(options: Options) -> Stencil? {
     fail BadStencil { file_name: file.text(), problem }
   }
 
-  if would_lose(file.path(), options.folder.path()) {
+  if would_lose(file.path(), options.folder_path()) {
     fail BadStencil { file_name: file.text(), problem: :in_the_way }
   }
 

@@ -848,11 +848,11 @@ test "a folder is made, cleared and guarded alike, however its path ends" (tails
   })
 }
 
-test "a failure is reported the same with /. as without" with scenarios {
+test "a failure is reported the same for a folder that ends in /. as in /" with scenarios {
   (folder, tail) = (each("file", "file/below", "out"), each("/.", "/./."))
   with_tool(() => {
     write_file("out/stage-1-of-3.ppm/notes.txt", "mine")
-    plain = run_command("{folder} --size 2x2")
+    plain = run_command("{folder}/ --size 2x2")
     expect plain.exit_code == 3 and run_command("{folder}{tail} --size 2x2") == plain
   })
 }

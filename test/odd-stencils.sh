@@ -25,7 +25,7 @@ for name in bloom.ppm compromises.ppm stage-2-of-8.ppm; do
   cp original "out/$name"
   ln -sf "out/$name" link
   for stencil in "$PWD/out/$name" "alias/$name" link; do refused out "$stencil" replaced; done
-  refused alias "out/$name" replaced
+  for folder in alias alias/. "$PWD/out/./."; do refused "$folder" "out/$name" replaced; done
 
   # Of two hard links, only the one with a picture's name is lost.
   ln -f "out/$name" twin

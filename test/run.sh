@@ -12,6 +12,9 @@ grep -q 'all 262,144 colors' said
 "$PROGRAM" second > said
 cmp first/bloom.ppm second/bloom.ppm
 
+"$PROGRAM" "$PWD/third/." > said
+diff -r first third
+
 # There are more pixels here than colors.
 code=0
 "$PROGRAM" huge --size 4097x4096 2> said || code=$?
