@@ -678,12 +678,32 @@ test "a stencil of a stock shape gives that shape's pictures" with scenarios {
 
 test "what a stencil closes counts as outside the shape in a refusal" with scenarios {
   with_tool(() => {
-    write_file("blank.pbm", "P1 2 1  00")
-    expect run_command("out --stencil blank.pbm")
-      == refused("the shape and walls leave no pixel open")
-
     write_file("corners.pbm", "P1 2 2  10 01")
     expect run_command("out --stencil corners.pbm").stderr.contains("a walled-off area of 1 pixel")
+  })
+}
+
+fn nothing_open(stencil_path: Str) -> CommandResult {
+  CommandResult {
+    exit_code: 1,
+    stderr: "bloom: the stencil \"{stencil_path}\", the shape and the walls leave no pixel open\n"
+      + "bloom: a stencil is open where it's dark, or with --invert where it's light\n",
+  }
+}
+
+test "a stencil is named when no pixel is open" with scenarios {
+  with_tool(() => {
+    write_file("pale.pgm", "P2 2 1 255 200 255\n")
+    expect run_command("out --stencil pale.pgm") == nothing_open("pale.pgm")
+
+    write_file("blank.pbm", "P1 2 1  00")
+    expect run_command("out --stencil blank.pbm") == nothing_open("blank.pbm")
+
+    write_file("dot.pbm", "P1\n2 1\n10\n")
+    expect run_command("out --stencil dot.pbm --wall 0,0:0,1 --wall-width 1 --auto-start")
+      == nothing_open("dot.pbm")
+    expect run_command("out --size 2x1 --wall 0,0:1,0")
+      == refused("the shape and walls leave no pixel open")
   })
 }
 
