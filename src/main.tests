@@ -707,6 +707,35 @@ test "a stencil is named when no pixel is open" with scenarios {
   })
 }
 
+test "that's said exactly if no pixel is open, whatever closed them and whatever the starts"
+    with scenarios {
+  (pixels, is_inverted) = (each("00", "01", "10", "11"), each(false, true))
+
+  // Each closes the stencil's columns that come before this one.
+  (cover, first_column) = each(
+    ("", 0),
+    ("--wall 0,0:0,1 --wall-width 1", 1),
+    ("--wall 0,0:1,0", 2),
+    ("--size 1x1 --shape ring", 2),
+  )
+  is_any_open = pixels[first_column..].contains(if is_inverted { "0" } else { "1" })
+  command = "out --stencil s.pbm {cover} {if is_inverted { "--invert" } else { "" }}"
+  with_tool(() => {
+    write_file("s.pbm", "P1 2 1 {pixels}")
+    for starts in [
+      "",
+      "--auto-start",
+      "--start 0,0",
+      "--start 5,5=blue",
+      "--start 1,0 --auto-start",
+    ] {
+      expect (run_command("{command} {starts}") == nothing_open("s.pbm")) == not is_any_open
+    }
+
+    expect names_in(".").has("out") == is_any_open
+  })
+}
+
 test "a bad stencil is named with what's wrong, and nothing is touched" with scenarios {
   (contents, complaint) = each(
     ("<svg/>", "isn't a PBM, PGM or PPM picture"),
