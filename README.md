@@ -69,6 +69,12 @@ near the middle of every area that has no `--start`, and lists the first ten:
 A stencil that can't be read, or that the run would replace or remove, is refused with exit code 1.
 So to use a print or a stage as a stencil, copy it or save to another folder.
 
+A command that leaves no pixel open is refused too:
+
+    $ tmp/bloom tmp/word --stencil pale.pgm
+    bloom: the stencil "pale.pgm", the shape and the walls leave no pixel open
+    bloom: a stencil is open where it's dark, or with --invert where it's light
+
 ## A color for each start
 `--start X,Y=COLOR` names the color that a start begins with, written as for `--paper`, such as `blue`
 or `#ffd700`. This gives one to each letter:
@@ -126,7 +132,8 @@ In all of the rules below, these parts are only tested:
 - A canvas is accepted only if each open pixel has a route, from neighbor to neighbor, from a
   starting point. Until then no color is dealt and no file is changed.
 - Every refusal of a canvas or a starting point is true. One for walled-off areas lists each area
-  that's really cut off, once and with its size, and no other.
+  that's really cut off, once and with its size, and no other. Refusals that name the stencil are only
+  tested.
 - If the artist adds the starting points that such a refusal names, no area is left walled off.
 - The search for walled-off areas always finishes.
 

@@ -129,6 +129,12 @@ fn run(options: Options) {
   claim never uses save except [save_pictures]
 
   canvas = lay_out(options, load_stencil(options))
+
+  // This comes before the plan, which would blame a starting point.
+  if options.stencil is some(file) and canvas.open_count() == 0 {
+    fail BadStencil { file_name: file.text(), problem: :nothing_open }
+  }
+
   chosen = options.starts.map(start => start.at)
   added: List<Point> = if options.auto_start { added_starts(canvas, chosen) } else { [] }
   plan = Plan(canvas, chosen + added)
@@ -408,7 +414,7 @@ fn main() -> u8 {
   options = cli.read<Options>("bloom") catch e { return cli.report(e) }
   run(options) catch failure {
     return match failure {
-      BadStencil(refused) => refuse([report.bad_stencil(refused)])
+      BadStencil(refused) => refuse(report.bad_stencil(refused))
       Refusal(reason) => refuse(report.refusal(reason))
       TooFewColors(problem) => refuse([report.shortage(problem)])
       io.Error(e) => io.report(3, "bloom: {e}")

@@ -84,14 +84,19 @@ pub fn shortage(problem: TooFewColors) -> Text {
   "{wanted} pixels are open, but there are only {available} colors to deal"
 }
 
-pub fn bad_stencil(refused: BadStencil) -> Text {
-  what_is_wrong = match refused.problem {
-    :unreadable(reason) => "can't be read: {reason}"
-    :flawed(flaw) => describe(flaw)
-    :in_the_way => "would be replaced or removed by this run, so copy it or choose another folder"
+pub fn bad_stencil(refused: BadStencil) -> List<Text> {
+  subject = "the stencil \"{refused.file_name}\""
+  match refused.problem {
+    :unreadable(reason) => ["{subject} can't be read: {reason}"]
+    :flawed(flaw) => ["{subject} {describe(flaw)}"]
+    :in_the_way => [
+      "{subject} would be replaced or removed by this run, so copy it or choose another folder",
+    ]
+    :nothing_open => [
+      "{subject}, the shape and the walls leave no pixel open",
+      "a stencil is open where it's dark, or with --invert where it's light",
+    ]
   }
-
-  "the stencil \"{refused.file_name}\" {what_is_wrong}"
 }
 
 fn describe(flaw: Flaw) -> Text {
