@@ -43,6 +43,18 @@ left_by_a_kill='out/.bloom.ppm.6d2bedf013cd51f1.saving~'
 cp original "$left_by_a_kill"
 refused out "$left_by_a_kill" replaced
 
+# A link can't be followed out of the pictures' folder, but the advice that's given works.
+mkdir elsewhere
+cp original elsewhere/s.pbm
+ln -s ../elsewhere out/stencils
+ln -s ../elsewhere/s.pbm out/s.pbm
+advice='bloom: if a symbolic link leads to the stencil, name it by its real path'
+for stencil in out/stencils/s.pbm out/s.pbm; do
+  refused out "$stencil" 'access is denied'
+  [ "$(tail -n 1 said)" = "$advice" ]
+  spared "$(realpath "$stencil")"
+done
+
 refused out /dev/zero "isn't a PBM"
 yes 'P1 2 1 11' | "$PROGRAM" out --stencil /dev/stdin > said
 grep -q 'Placed 2 of' said
