@@ -770,6 +770,28 @@ test "a stencil that can't be read exits with 1" with scenarios {
   })
 }
 
+test "whatever denies access to a stencil, the message ends with advice" with scenarios {
+  (locked, path) = (each("art", "art/s.pbm"), each("art/s.pbm", "linked/s.pbm", "s.pbm"))
+  with_tool(() => {
+    write_file("art/s.pbm", one_dark_pixel)
+    make_link("linked", "art")
+    make_link("s.pbm", "art/s.pbm")
+    main_host().run_function(() => {
+      file_details.set_metadata(io.Folder.open_to_edit("."), locked, mode: 0) catch _ {
+        panic("it should be there")
+      }
+    })
+
+    for folder in ["out", "."] {
+      expect run_command("{folder} --stencil {path}") == CommandResult {
+        exit_code: 1,
+        stderr: "bloom: the stencil \"{path}\" can't be read: access is denied\n"
+          + "bloom: if a symbolic link leads to the stencil, name it by its real path\n",
+      }
+    }
+  })
+}
+
 test "--invert without a stencil is a bad command line" with scenarios {
   with_tool(() => {
     result = run_command("out --size 2x2 --invert")

@@ -55,6 +55,11 @@ for stencil in out/stencils/s.pbm out/s.pbm; do
   spared "$(realpath "$stencil")"
 done
 
+# This one can be read, but access is denied when it's checked for being in the way.
+ln -s ../out/bloom.ppm elsewhere/print.ppm
+refused out out/stencils/print.ppm 'access is denied'
+[ "$(tail -n 1 said)" = "$advice" ]
+
 refused out /dev/zero "isn't a PBM"
 yes 'P1 2 1 11' | "$PROGRAM" out --stencil /dev/stdin > said
 grep -q 'Placed 2 of' said
