@@ -38,7 +38,7 @@
 - Without `--size`, the canvas has the stencil's size. With it, each canvas pixel takes the stencil pixel under its center, or on a boundary the one to the right or below. Walls and starts are in canvas pixels.
 - A stencil is refused with 1 if it can't be read, isn't such a picture, is cut short, has a value above its maximum, has no pixels or more than a canvas may, or would be replaced or removed by this run, however its path is written.
 - If a command with a usable stencil leaves no pixel open, whatever closed them, it's refused with 1. The message names the stencil and explains `--invert`, and comes in place of any about a starting point.
-- A stencil that's a symbolic link inside the pictures' folder, and leads out of it, is refused with 1. Naming the file itself works.
+- A stencil is refused with 1 if a symbolic link on the way to it, such as a linked subfolder, is inside the pictures' folder and leads out of it. Its real path works. Whenever access to a stencil is denied, for any cause, the message's last line advises that.
 - A hard link to one of the folder's pictures may be a stencil, since the run leaves it as it was. So may a file that the print, a stage or the map is only a symbolic link to, unless the stencil is itself named by a symbolic link, which might lead through that one.
 - A comment in a stencil counts as one space, together with the CR or LF that ends it. So binary pixels begin right after a comment that touches the header's last number. Plain pixels may have comments between them.
 - A pixel is inside a shape if its center is. The shapes stretch to the canvas's sides, and a ring's hole is two fifths as wide and as high as the ring.

@@ -69,6 +69,11 @@ near the middle of every area that has no `--start`, and lists the first ten:
 A stencil that can't be read, or that the run would replace or remove, is refused with exit code 1.
 So to use a print or a stage as a stencil, copy it or save to another folder.
 
+The program doesn't follow a symbolic link out of the pictures' folder. So if `stencils` is a link to
+a folder elsewhere, `bloom . --stencil stencils/s.pbm` is refused with "access is denied". Name the
+stencil by its real path, as in `--stencil "$(realpath stencils/s.pbm)"`. The message may begin with
+a line about package.stet, which you can ignore.
+
 A command that leaves no pixel open is refused too:
 
     $ tmp/bloom tmp/word --stencil pale.pgm

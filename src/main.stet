@@ -185,7 +185,16 @@ fn load_stencil(options: Options) -> Stencil? {
     fail BadStencil { file_name: file.text(), problem }
   }
 
-  if would_lose(file.path(), options.folder_path()) {
+  is_in_the_way = would_lose(file.path(), options.folder_path()) catch e {
+    // A link may be out of reach, even though the file that it leads to could be read.
+    if e.reason == :denied and e.path == file.path().display() {
+      fail BadStencil { file_name: file.text(), problem: :unreadable(:denied) }
+    }
+
+    fail e
+  }
+
+  if is_in_the_way {
     fail BadStencil { file_name: file.text(), problem: :in_the_way }
   }
 

@@ -87,7 +87,11 @@ pub fn shortage(problem: TooFewColors) -> Text {
 pub fn bad_stencil(refused: BadStencil) -> List<Text> {
   subject = "the stencil \"{refused.file_name}\""
   match refused.problem {
-    :unreadable(reason) => ["{subject} can't be read: {reason}"]
+    :unreadable(reason) => {
+      complaint = "{subject} can't be read: {reason}"
+      if reason != :denied { return [complaint] }
+      [complaint, "if a symbolic link leads to the stencil, name it by its real path"]
+    }
     :flawed(flaw) => ["{subject} {describe(flaw)}"]
     :in_the_way => [
       "{subject} would be replaced or removed by this run, so copy it or choose another folder",
