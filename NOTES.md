@@ -1,7 +1,7 @@
 # Notes
 
 ## Open questions about the spec
-- **Who gets a color that's the nearest for two starts?** The ticket gives it to both, but rule 1 comes first. Today the starts choose in the order that they're given, each taking the nearest that no earlier one took. So a second `=blue` gets the next nearest, even if a later start names that very color.
+None.
 
 ## Rules that must always hold
 1. No two open pixels of my print share a color, and every dealt color is there.
@@ -28,6 +28,7 @@
 - Colors that rank the same in the chosen order, such as those of one degree of hue, are dealt as the seed shuffled them. Grays count as red.
 - Starting points are painted first, in the order that they're given. One that's off the canvas, closed or repeated is refused, whatever its color. With none, and no `--auto-start`, the bloom starts at the open pixel nearest the middle one, such as 256,256 at 512x512, and a tie goes to the first in reading order.
 - `--start X,Y=COLOR` doesn't change which colors are dealt. The start gets the nearest of them by straight-line distance in RGB, and a tie goes to the one that would have been dealt earlier. The other colors keep their order, and starts with no color get the first of those, even if they're given earlier.
+- Starts choose their colors in the order given. A later one gets the nearest that's left, even if an earlier one took the very color that it names.
 - A start's color is written as for `--paper`. Any other, or nothing after the `=`, is a bad command line. If the point is badly written too, the message is about the point.
 - Each start that names a color gets a `Started` line with the color that it got, in the order given, after the caption and any `Added` line. A start is never a compromise.
 - The middle of an even side is the pixel just right of or below the true center. So a 14x13 ring starts at 9,4, though 7,3 is nearer the true center.
