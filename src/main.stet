@@ -394,12 +394,14 @@ fn save(folder: Path, path: Path, picture: Grid<Color>) {
 // Puts an ordinary file at `path`, which is directly in `folder`. It takes the place of a symbolic
 // link in one step, where `io.save` would write through the link.
 fn replace_file(folder: Path, path: Path, bytes: [u8]) {
-  claim before SaveBatch.stage(_, opened, name, options, _) {
+  claim before SaveBatch.stage(_, _, name, options, _) {
+    path.name()?.text() == name and options.overwrite == :link
+  }
+
+  claim before SaveBatch.stage(_, opened, _, _, _) {
     any io.Folder.open_to_edit(place) returned given {
       place == folder and identical(opened, given)
     }
-      and path.name()?.text() == name
-      and options.overwrite == :link
   }
 
   claim if succeeds {
