@@ -5,19 +5,13 @@ None.
 
 ## Rules that must always hold
 1. No two open pixels of my print share a color, and every dealt color is there.
-2. Every open pixel is filled, and no color lands on a wall or outside my shape.
+2. A pixel gets a color exactly if it's inside my shape, it's on no wall and my stencil, if I have one, leaves it open.
 3. After the starting points, each color goes to the empty pixel on the growing edge whose neighbors match it best.
-4. Ties are settled the same way every time, so the same command gives me the same print, in later versions too.
-5. If I've walled off an area with no starting point, I'm told before any work begins.
-6. The stages and the map of compromises show how this very print grew.
-7. After a run that succeeds, every stage in my folder is of that print, and no file of my own has been removed.
-8. If I add every `--start` that a report of walled-off areas names, and change nothing else, I'm not refused for a walled-off area or a starting point.
-9. A pixel gets a color exactly if my stencil leaves it open, it's inside the shape and it's on no wall. My stencil is never changed or removed.
-10. With `--auto-start` I'm never refused for a walled-off area, and my print is the one I'd get by typing the added points as `--start` after my own.
-11. The color that a `Started` line gives is the one at that point in my print.
-12. A command that names no start's color gives the same pictures as before starts could have colors, pixel for pixel.
-13. After a run that succeeds, `bloom.ppm` is the finished print, whatever was in my folder before.
-14. A run changes no file of my own, even one that a picture's name links to.
+4. Ties are settled the same way every time, so the same command gives me the same pictures, pixel for pixel, in later versions too.
+5. If I've walled off an area with no starting point, I'm told before any work begins. If I add every `--start` that the report names, and change nothing else, I'm not refused for a walled-off area or a starting point.
+6. With `--auto-start` I'm never refused for a walled-off area, and my print is the one I'd get by typing the added points as `--start` after my own.
+7. The color that a `Started` line gives is the one at that point in my print.
+8. After a run that succeeds, whatever was in my folder before, `bloom.ppm` is the finished print, and the map and every stage there show how this very print grew. No run changes or removes a file of my own, be it my stencil or one that a picture's name links to.
 
 ## Other rules that an artist would notice
 - The cube is the smallest that has enough colors, and the seed picks which of them are left out.
