@@ -92,6 +92,54 @@ test "the first color dealt goes to the starting point" with scenarios {
   })
 }
 
+test "a ring grows from the hue and the seed that are asked for" with scenarios {
+  with_tool(() => {
+    command = "out --size 11x9 --shape ring --first-hue 200 --seed 7"
+    expect run_command(command).stdout.lines() == [
+      "Placed 68 of the 125 colors of a 5x5x5 cube.",
+      "The worst compromises, ringed in compromises.ppm:",
+      "  #00bfbf at 8,7 was 251.0 from its neighbors' average",
+      "  #00ffff at 2,2 was 196.5 from its neighbors' average",
+      "  #7fffbf at 1,4 was 189.0 from its neighbors' average",
+      "  #00ffbf at 2,3 was 181.5 from its neighbors' average",
+      "  #00ff7f at 6,0 was 160.2 from its neighbors' average",
+    ]
+  })
+}
+
+test "--first-hue makes no difference to a shuffled print" with scenarios {
+  with_tool(() => {
+    command =
+      "out --size 10x12 --shape diamond --order shuffle --first-hue 90 --seed 12 --paper ivory"
+    expect run_command(command).stdout.lines() == [
+      "Placed 60 of the 64 colors of a 4x4x4 cube.",
+      "The worst compromises, ringed in compromises.ppm:",
+      "  #00aaaa at 6,7 was 281.9 from its neighbors' average",
+      "  #00ffff at 4,2 was 241.2 from its neighbors' average",
+      "  #550055 at 3,4 was 213.8 from its neighbors' average",
+      "  #0000ff at 1,4 was 208.2 from its neighbors' average",
+      "  #000000 at 8,5 was 193.1 from its neighbors' average",
+    ]
+
+    expect run_command(command.replace(" --first-hue 90", "")) == run_command(command)
+  })
+}
+
+test "the last --wall-width counts, even for a wall that comes before it" with scenarios {
+  with_tool(() => {
+    command = "out --size 12x10 --wall-width 5 --wall 3,-2:7,4:4,7 --wall-width 2 --start 0,0"
+    expect run_command(command).stdout.lines() == [
+      "Placed 98 of the 125 colors of a 5x5x5 cube.",
+      "The worst compromises, ringed in compromises.ppm:",
+      "  #ff003f at 9,7 was 272.9 from its neighbors' average",
+      "  #ff007f at 10,4 was 213.9 from its neighbors' average",
+      "  #ff3f7f at 8,7 was 197.7 from its neighbors' average",
+      "  #3f0000 at 0,1 was 185.6 from its neighbors' average",
+      "  #ffffff at 2,1 was 181.0 from its neighbors' average",
+    ]
+  })
+}
+
 test "the same command gives the same print, and another seed another" with scenarios {
   with_tool(() => {
     for words in ["a --seed 5", "b --seed 5", "c --seed 6"] {
@@ -649,6 +697,25 @@ test "the bloom grows where the stencil is dark, or light if it's inverted" with
   })
 }
 
+test "a gray of exactly half the maximum is closed, so it can't be a start" with scenarios {
+  with_tool(() => {
+    write_file("gray.pgm", "P5\n5 3\n126\n!>?~!!~~~!!!>?>")
+    expect run_command("out --stencil gray.pgm --auto-start").stdout.lines() == [
+      "Placed 9 of the 27 colors of a 3x3x3 cube.",
+      "Added 2 starting points: 1,0 4,1",
+      "The worst compromises, ringed in compromises.ppm:",
+      "  #ff007f at 4,2 was 382.3 from its neighbors' average",
+      "  #7f007f at 4,0 was 311.9 from its neighbors' average",
+      "  #ff00ff at 0,2 was 262.9 from its neighbors' average",
+      "  #007fff at 0,1 was 201.4 from its neighbors' average",
+      "  #007f7f at 0,0 was 179.6 from its neighbors' average",
+    ]
+
+    expect run_command("out --stencil gray.pgm --auto-start --start 2,0")
+      == refused("the starting point 2,0 is on a wall or outside the shape")
+  })
+}
+
 test "a stencil stretches to the canvas, where the shape and walls still close pixels"
     with scenarios {
   with_tool(() => {
@@ -794,7 +861,7 @@ test "whatever denies access to a stencil, the message ends with advice" with sc
 
 test "--invert without a stencil is a bad command line" with scenarios {
   with_tool(() => {
-    result = run_command("out --size 2x2 --invert")
+    result = run_command("out --size 4x4 --invert")
     expect result.exit_code == 2 and result.stderr.contains("--invert needs --stencil")
   })
 }
@@ -1115,6 +1182,23 @@ test "of two colors that are as near, a start gets the one that's dealt earlier"
       "  #00ffff at 8,0 was 229.3 from its neighbors' average",
       "  #ff0000 at 4,0 was 217.1 from its neighbors' average",
       "  #ffff00 at 1,1 was 200.6 from its neighbors' average",
+    ]
+  })
+}
+
+test "an earlier start may take the very color that a later one names" with scenarios {
+  with_tool(() => {
+    result = run_command("out --size 8x8 --start 0,0=#0000f0 --start 7,7=blue")
+    expect checked_lines(result, 8, 8) == [
+      "Placed all 64 colors of a 4x4x4 cube.",
+      "Started 0,0 with #0000ff",
+      "Started 7,7 with #0055ff",
+      "The worst compromises, ringed in compromises.ppm:",
+      "  #ff0055 at 0,4 was 301.7 from its neighbors' average",
+      "  #aa0055 at 0,3 was 272.5 from its neighbors' average",
+      "  #000000 at 5,7 was 248.3 from its neighbors' average",
+      "  #aa5555 at 6,7 was 240.4 from its neighbors' average",
+      "  #ff00ff at 4,4 was 226.3 from its neighbors' average",
     ]
   })
 }

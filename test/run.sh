@@ -19,5 +19,5 @@ diff -r first third
 code=0
 "$PROGRAM" huge --size 4097x4096 2> said || code=$?
 [ "$code" -eq 1 ]
-grep -q 'only 16,777,216 colors' said
+grep -qx 'bloom: 16,781,312 pixels are open, but there are only 16,777,216 colors to deal' said
 [ ! -e huge ]
