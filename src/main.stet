@@ -1,21 +1,17 @@
 // The command: reads the artist's choices, grows the bloom and saves the pictures.
 import cli
-import file_changes { SaveBatch, SaveOptions }
-import file_details
-import file_trees
 import io
 import ./artwork { Artwork }
 import ./canvas { Canvas, Shape, Wall }
 import ./color { Color, rgb }
 import ./compromises
 import ./deck { Dealing, Degrees, Order, TooFewColors }
-import ./grid { Dimensions, Grid, Length, Point }
+import ./grid { Dimensions, Length, Point }
 import ./growth { Placement }
 import ./netpbm { Flaw }
-import ./pictures
+import ./picture_folder { save_pictures, would_lose }
 import ./plan { Plan, Refusal, added_starts }
 import ./report
-import ./stage_names { is_stage_name, stage_name }
 import ./start { Start }
 import ./stencil { BadStencil, Problem, Stencil }
 
@@ -51,15 +47,12 @@ Options is cli.Cli {
   paper as "--paper COLOR"
 }
 
-// A Path that ends in /. is invalid once a name is joined to it, unless it gets a slash first.
-fn Options.folder_path(self) -> Path {
-  if @folder.text().ends_with("/.") { "{@folder.setting()}/" } else { @folder.path() }
-}
+fn Options.folder_path(self) -> Path { picture_folder.path_of(@folder) }
 
 // No work begins, and no file is touched, until the canvas is found to have no walled-off area.
 claim before deck.deal(_, _, _) { Plan.new returned _ }
 claim before io.make_folders(_, _) { Plan.new returned _ and deck.deal returned _ }
-claim before save(_, _, _) { artwork.make returned _ }
+claim before picture_folder.save(_, _, _) { artwork.make returned _ }
 claim before save_pictures(_, _, _, _) { artwork.make returned _ }
 claim never uses files except [netpbm.read_dark_pixels, would_lose, io.make_folders, save_pictures]
 
@@ -126,7 +119,7 @@ fn run(options: Options) {
   }
 
   claim if succeeds { save_pictures returned _ }
-  claim never uses save except [save_pictures]
+  claim never uses picture_folder.save except [save_pictures]
 
   canvas = lay_out(options, load_stencil(options))
 
@@ -147,7 +140,7 @@ fn run(options: Options) {
 
   // A large bloom takes a while, so a bad folder should be found first.
   folder = options.folder_path()
-  io.make_folders(folder)
+  picture_folder.make(folder)
 
   art = artwork.make(plan, dealt, options.paper)
   worst = compromises.worst(art.placements, compromises_listed)
@@ -201,33 +194,6 @@ fn load_stencil(options: Options) -> Stencil? {
   Stencil { dark, is_inverted: options.invert }
 }
 
-// Whether saving the pictures in `folder` would replace or remove `file`.
-fn would_lose(file: Path, folder: Path) -> Bool {
-  claim never uses files except [files.read, io.lock]
-
-  if io.stat(folder)?.kind != :folder { return false }
-
-  // While another run saves, a picture may be missing, or be replaced between two looks at it.
-  _turn = wait_for_turn(folder)
-
-  // A save also clears away the hidden files that a killed one left.
-  leftovers = io.list_names(folder).filter(name => file_trees.is_unfinished(name))
-  lost = find_stages(folder)
-    + [print_path(folder), map_path(folder)]
-    + leftovers.map(name => path_in(folder, name))
-
-  // What a link leads to is spared, but `file` may be that link, or lead through it.
-  lost.any(path => leads_to_same_place(file, path) and (is_link(file) or not is_link(path)))
-}
-
-// A hard link is a place of its own, since it keeps its contents when another is replaced.
-fn leads_to_same_place(one: Path, other: Path) -> Bool {
-  io.is_same_file(one, other)
-    and (file_details.metadata(one, follow: true)?.links == 1 or io.is_within(one, other))
-}
-
-fn is_link(path: Path) -> Bool { file_details.metadata(path, follow: false)?.kind == :link }
-
 fn lay_out(options: Options, cutout: Stencil?) -> Canvas {
   claim every at: Point {
     size = result.open.size
@@ -252,168 +218,6 @@ fn walled_shape(options: Options, size: Dimensions) -> Canvas {
 spec fn are_the_worst(listed: [Placement], art: Artwork) -> Bool {
   compromises.are_worst_of(listed, art.placements)
     and listed.size == min(5, art.placements.count(placed => placed.mismatch > 0))
-}
-
-fn save_pictures(folder: Path, art: Artwork, stages: Size, worst: [Placement]) {
-  claim if succeeds { was_saved(folder, print_path(folder), art.picture) }
-  claim if succeeds {
-    every number in 1..=stages {
-      was_saved(folder, stage_path(folder, number, stages), art.stage(number, stages))
-    }
-  }
-
-  claim if succeeds {
-    was_saved(folder, map_path(folder), compromises.map(art.picture.size, art.placements, worst))
-  }
-
-  claim save.calls.size <= stages + 2
-
-  // A run waits for its turn at the folder, if the disk has locks.
-  claim before save(_, _, _) { has_waited_for_turn() }
-  claim before io.list_names(_) { has_waited_for_turn() }
-  claim before io.remove(_, _) { has_waited_for_turn() }
-
-  // Every stage in the folder has gone before the first picture is saved.
-  claim before save(_, _, _) {
-    any io.list_names(listed) returned names {
-      listed == folder and every name in names {
-        if path_in(folder, name) returns path {
-          if is_stage_name(name) { io.remove(path) returned _ or was_no_file(path) }
-        }
-      }
-    }
-  }
-
-  // Nothing else is removed but the map, and nothing at all once saving has begun.
-  claim before io.remove(removed, _) {
-    removed == map_path(folder)
-      or (was_file(removed)
-        and any name: Text { is_stage_name(name) and removed == path_in(folder, name) })
-  }
-
-  claim before io.remove(_, _) { not save called }
-
-  claim never uses files except [io.lock, io.list_names, io.stat, io.open_to_write, io.remove, save]
-
-  _turn = wait_for_turn(folder)
-  remove_earlier_stages_and_map(folder, stages)
-  save(folder, print_path(folder), art.picture)
-  for number in 1..=stages {
-    invariant was_saved(folder, print_path(folder), art.picture)
-
-    save(folder, stage_path(folder, number, stages), art.stage(number, stages))
-  }
-
-  save(folder, map_path(folder), compromises.map(art.picture.size, art.placements, worst))
-}
-
-// Keeps other runs out of the folder until the result is dropped. A disk with no locks can't, but
-// pictures may still be saved there.
-fn wait_for_turn(folder: Path) -> io.Lock? {
-  io.lock("{folder}/") catch io.Error { reason: :unsupported, .. } { return none }
-}
-
-spec fn has_waited_for_turn() -> Bool {
-  io.lock returned _ or io.lock failed io.Error { reason: :unsupported, .. }
-}
-
-// If this run stopped partway, an earlier run's would pass for those of the new print.
-fn remove_earlier_stages_and_map(folder: Path, stages: Size) {
-  earlier = find_stages(folder)
-
-  // A removal wouldn't stop at a write-protected picture, and a save would stop too late.
-  check_writable(print_path(folder))
-  for number in 1..=stages { check_writable(stage_path(folder, number, stages)) }
-  check_writable(map_path(folder))
-  for path in earlier { check_writable(path) }
-
-  for done, path in earlier {
-    invariant every removed in earlier[..done] { io.remove(removed) returned _ }
-
-    io.remove(path)
-  }
-
-  io.remove(map_path(folder))
-}
-
-fn find_stages(folder: Path) -> List<Path> {
-  var found = List<Path>()
-  names = io.list_names(folder)
-  for done, name in names {
-    invariant every path in found { was_file(path) }
-    invariant every path in found {
-      any seen: Text { is_stage_name(seen) and path == path_in(folder, seen) }
-    }
-
-    invariant every seen in names[..done] {
-      not is_stage_name(seen)
-        or was_no_file(path_in(folder, seen))
-        or found.has(path_in(folder, seen))
-    }
-
-    path = path_in(folder, name)
-    if is_stage_name(name) and is_file(io.stat(path)) { found.push(path) }
-  }
-
-  found
-}
-
-// A link counts as what it leads to, or as a file if it leads nowhere.
-fn is_file(stat: io.Stat?) -> Bool { stat is none or stat?.kind == :file }
-
-spec fn was_file(path: Path) -> Bool {
-  any io.stat(asked) returned stat { asked == path and is_file(stat) }
-}
-
-spec fn was_no_file(path: Path) -> Bool {
-  any io.stat(asked) returned stat { asked == path and not is_file(stat) }
-}
-
-fn check_writable(path: Path) {
-  _ = io.open_to_write(path, create: false) catch io.Error { reason: :missing, .. } { return }
-}
-
-spec fn was_saved(folder: Path, path: Path, picture: Grid<Color>) -> Bool {
-  any replace_file(place, saved, bytes) returned _ {
-    place == folder and saved == path and pictures.is_ppm_of(bytes, picture)
-  }
-}
-
-fn path_in(folder: Path, name: Str) -> Path { "{folder}/{name}" }
-fn print_path(folder: Path) -> Path { "{folder}/bloom.ppm" }
-fn map_path(folder: Path) -> Path { "{folder}/compromises.ppm" }
-
-fn stage_path(folder: Path, number: Int, count: Int) -> Path {
-  path_in(folder, stage_name(number, count))
-}
-
-fn save(folder: Path, path: Path, picture: Grid<Color>) {
-  replace_file(folder, path, pictures.ppm(picture))
-}
-
-// Puts an ordinary file at `path`, which is directly in `folder`. It takes the place of a symbolic
-// link in one step, where `io.save` would write through the link.
-fn replace_file(folder: Path, path: Path, bytes: [u8]) {
-  claim before SaveBatch.stage(_, _, name, options, _) {
-    path.name()?.text() == name and options.overwrite == :link
-  }
-
-  claim before SaveBatch.stage(_, opened, _, _, _) {
-    any io.Folder.open_to_edit(place) returned given {
-      place == folder and identical(opened, given)
-    }
-  }
-
-  claim if succeeds {
-    SaveBatch.stage returned _ and file_changes.save_many returned _
-  }
-
-  claim never uses files except [io.Folder.open_to_edit, file_changes.save_many, SaveBatch.stage]
-
-  name = path.name()?.text() else panic("a picture's path ends in its name")
-  opened = io.Folder.open_to_edit(folder)
-  options = SaveOptions { mode: 0o666, overwrite: :link }
-  file_changes.save_many((edit batch) => batch.stage(opened, name, options, add => add(bytes)))
 }
 
 fn refuse(reasons: [Text]) -> u8 {
