@@ -164,7 +164,7 @@ In all of the rules below, these parts are only tested:
 - Before a run saves any picture, it lists the folder and removes each file there that has a stage's
   name. It removes nothing else but the map, and nothing once it has begun to save.
 - A name counts as a stage's exactly if a stage of some count would be saved under it
-  (src/stage_names.stet).
+  (src/file_names.stet).
 - Before a run removes or saves a picture, it waits for a lock, if the disk has locks. That this keeps
   other runs out of the folder until it's done is only tested.
 - Stage 1 of 3 has the first quarter of the colors, rounded down, just where the print has them, and

@@ -10,7 +10,7 @@ import ./compromises
 import ./grid { Grid }
 import ./growth { Placement }
 import ./pictures
-import ./stage_names { is_stage_name, stage_name }
+import ./file_names { PictureFile, is_stage_name, map_name, path_in, print_name, stage_name }
 
 // A Path that ends in /. is invalid once a name is joined to it, unless it gets a slash first.
 pub fn path_of(folder: cli.File) -> Path {
@@ -30,8 +30,7 @@ pub fn would_lose(file: Path, folder: Path) -> Bool {
 
   // A save also clears away the hidden files that a killed one left.
   leftovers = io.list_names(folder).filter(name => file_trees.is_unfinished(name))
-  lost = find_stages(folder)
-    + [print_path(folder), map_path(folder)]
+  lost = find_replaced(folder).map(replaced => replaced.path(folder))
     + leftovers.map(name => path_in(folder, name))
 
   // What a link leads to is spared, but `file` may be that link, or lead through it.
@@ -47,15 +46,15 @@ fn leads_to_same_place(one: Path, other: Path) -> Bool {
 fn is_link(path: Path) -> Bool { file_details.metadata(path, follow: false)?.kind == :link }
 
 pub fn save_pictures(folder: Path, art: Artwork, stages: Size, worst: [Placement]) {
-  claim if succeeds { was_saved(folder, print_path(folder), art.picture) }
+  claim if succeeds { was_saved(folder, print_name, art.picture) }
   claim if succeeds {
     every number in 1..=stages {
-      was_saved(folder, stage_path(folder, number, stages), art.stage(number, stages))
+      was_saved(folder, stage_name(number, stages), art.stage(number, stages))
     }
   }
 
   claim if succeeds {
-    was_saved(folder, map_path(folder), compromises.map(art.picture.size, art.placements, worst))
+    was_saved(folder, map_name, compromises.map(art.picture.size, art.placements, worst))
   }
 
   claim save.calls.size <= stages + 2
@@ -78,7 +77,7 @@ pub fn save_pictures(folder: Path, art: Artwork, stages: Size, worst: [Placement
 
   // Nothing else is removed but the map, and nothing at all once saving has begun.
   claim before io.remove(removed, _) {
-    removed == map_path(folder)
+    removed == PictureFile.map.path(folder)
       or (was_file(removed)
         and any name: Text { is_stage_name(name) and removed == path_in(folder, name) })
   }
@@ -89,14 +88,14 @@ pub fn save_pictures(folder: Path, art: Artwork, stages: Size, worst: [Placement
 
   _turn = wait_for_turn(folder)
   remove_earlier_stages_and_map(folder, stages)
-  save(folder, print_path(folder), art.picture)
+  save(folder, print_name, art.picture)
   for number in 1..=stages {
-    invariant was_saved(folder, print_path(folder), art.picture)
+    invariant was_saved(folder, print_name, art.picture)
 
-    save(folder, stage_path(folder, number, stages), art.stage(number, stages))
+    save(folder, stage_name(number, stages), art.stage(number, stages))
   }
 
-  save(folder, map_path(folder), compromises.map(art.picture.size, art.placements, worst))
+  save(folder, map_name, compromises.map(art.picture.size, art.placements, worst))
 }
 
 // Keeps other runs out of the folder until the result is dropped. A disk with no locks can't, but
@@ -111,43 +110,41 @@ spec fn has_waited_for_turn() -> Bool {
 
 // If this run stopped partway, an earlier run's would pass for those of the new print.
 fn remove_earlier_stages_and_map(folder: Path, stages: Size) {
-  earlier = find_stages(folder)
+  replaced = find_replaced(folder)
 
   // A removal wouldn't stop at a write-protected picture, and a save would stop too late.
-  check_writable(print_path(folder))
-  for number in 1..=stages { check_writable(stage_path(folder, number, stages)) }
-  check_writable(map_path(folder))
-  for path in earlier { check_writable(path) }
+  check_writable(folder, :print)
+  for number in 1..=stages { check_writable(folder, :stage(stage_name(number, stages))) }
+  check_writable(folder, :map)
+  for file in replaced { check_writable(folder, file) }
 
-  for done, path in earlier {
-    invariant every removed in earlier[..done] { io.remove(removed) returned _ }
+  for done, file in replaced {
+    invariant every gone in replaced[..done] {
+      gone is :print or io.remove(gone.path(folder)) returned _
+    }
 
-    io.remove(path)
+    // The earlier print stays until the new one takes its place.
+    if file is not :print { io.remove(file.path(folder)) }
   }
-
-  io.remove(map_path(folder))
 }
 
-fn find_stages(folder: Path) -> List<Path> {
-  var found = List<Path>()
+// The pictures that a run replaces or removes: every stage in the folder, the print and the map.
+fn find_replaced(folder: Path) -> List<PictureFile> {
+  var stages = List<PictureFile>()
   names = io.list_names(folder)
   for done, name in names {
-    invariant every path in found { was_file(path) }
-    invariant every path in found {
-      any seen: Text { is_stage_name(seen) and path == path_in(folder, seen) }
+    invariant every file in stages {
+      file is :stage(seen) and is_stage_name(seen) and was_file(path_in(folder, seen))
     }
 
     invariant every seen in names[..done] {
-      not is_stage_name(seen)
-        or was_no_file(path_in(folder, seen))
-        or found.has(path_in(folder, seen))
+      not is_stage_name(seen) or was_no_file(path_in(folder, seen)) or stages.has(:stage(seen))
     }
 
-    path = path_in(folder, name)
-    if is_stage_name(name) and is_file(io.stat(path)) { found.push(path) }
+    if is_stage_name(name) and is_file(io.stat(path_in(folder, name))) { stages.push(:stage(name)) }
   }
 
-  found
+  stages + [:print, :map]
 }
 
 // A link counts as what it leads to, or as a file if it leads nowhere.
@@ -161,33 +158,26 @@ spec fn was_no_file(path: Path) -> Bool {
   any io.stat(asked) returned stat { asked == path and not is_file(stat) }
 }
 
-fn check_writable(path: Path) {
+fn check_writable(folder: Path, file: PictureFile) {
+  path = file.path(folder)
   _ = io.open_to_write(path, create: false) catch io.Error { reason: :missing, .. } { return }
 }
 
-spec fn was_saved(folder: Path, path: Path, picture: Grid<Color>) -> Bool {
+spec fn was_saved(folder: Path, name: Str, picture: Grid<Color>) -> Bool {
   any replace_file(place, saved, bytes) returned _ {
-    place == folder and saved == path and pictures.is_ppm_of(bytes, picture)
+    place == folder and saved == name and pictures.is_ppm_of(bytes, picture)
   }
 }
 
-fn path_in(folder: Path, name: Str) -> Path { "{folder}/{name}" }
-fn print_path(folder: Path) -> Path { "{folder}/bloom.ppm" }
-fn map_path(folder: Path) -> Path { "{folder}/compromises.ppm" }
-
-fn stage_path(folder: Path, number: Int, count: Int) -> Path {
-  path_in(folder, stage_name(number, count))
+fn save(folder: Path, name: Str, picture: Grid<Color>) {
+  replace_file(folder, name, pictures.ppm(picture))
 }
 
-fn save(folder: Path, path: Path, picture: Grid<Color>) {
-  replace_file(folder, path, pictures.ppm(picture))
-}
-
-// Puts an ordinary file at `path`, which is directly in `folder`. It takes the place of a symbolic
-// link in one step, where `io.save` would write through the link.
-fn replace_file(folder: Path, path: Path, bytes: [u8]) {
-  claim before SaveBatch.stage(_, _, name, options, _) {
-    path.name()?.text() == name and options.overwrite == :link
+// Puts an ordinary file in `folder`. It takes the place of a symbolic link in one step, where
+// `io.save` would write through the link.
+fn replace_file(folder: Path, name: Str, bytes: [u8]) {
+  claim before SaveBatch.stage(_, _, staged, options, _) {
+    staged == name and options.overwrite == :link
   }
 
   claim before SaveBatch.stage(_, opened, _, _, _) {
@@ -202,7 +192,6 @@ fn replace_file(folder: Path, path: Path, bytes: [u8]) {
 
   claim never uses files except [io.Folder.open_to_edit, file_changes.save_many, SaveBatch.stage]
 
-  name = path.name()?.text() else panic("a picture's path ends in its name")
   opened = io.Folder.open_to_edit(folder)
   options = SaveOptions { mode: 0o666, overwrite: :link }
   file_changes.save_many((edit batch) => batch.stage(opened, name, options, add => add(bytes)))

@@ -2,6 +2,7 @@
 import ./color { Color }
 import ./compromises
 import ./deck { Deck, Side, TooFewColors }
+import ./file_names { map_name }
 import ./grid { Grid, Point }
 import ./growth { Placement }
 import ./netpbm { Flaw }
@@ -45,7 +46,7 @@ pub fn started(starts: [Start], print: Grid<Color>) -> List<Text> {
 pub fn worst(placements: [Placement]) -> List<Text> {
   if placements.is_empty() { return [] }
 
-  var lines: List<Text> = ["The worst compromises, ringed in compromises.ppm:"]
+  var lines: List<Text> = ["The worst compromises, ringed in {map_name}:"]
   for placed in placements {
     distance = compromises.distance(placed.mismatch).to_fixed(1)
     lines.push("  {placed.color} at {placed.at} was {distance} from its neighbors' average")

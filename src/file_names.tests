@@ -1,3 +1,6 @@
+expect PictureFile.print.path("out").display() == "out/{print_name}"
+expect PictureFile.map.path("out").display() == "out/{map_name}"
+
 expect stage_name(2, 8) == "stage-2-of-8.ppm"
 expect stage_name(2, 12) == "stage-02-of-12.ppm"
 
