@@ -173,7 +173,7 @@ In all of the rules below, these parts are only tested:
   there are fewer. The worst is first, and none is picked twice.
 
 The proofs don't cover running out of memory or stack, and they end where a picture's bytes are
-handed to `replace_file`, in src/picture_folder.stet. That it writes those bytes is only tested. The search for
+handed to the library's call that writes them. The search for
 walled-off areas and the growing of the print are proved never to crash. Elsewhere, a bad index or a
 sum that's too large would stop the program.
 

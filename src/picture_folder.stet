@@ -1,9 +1,10 @@
 // Looks after the folder that the pictures are saved in. No other module changes a file.
 import cli
-import file_changes { SaveBatch, SaveOptions }
+import file_changes { PendingFile, SaveOptions, with_uncommitted_file_in }
 import file_details
 import file_trees
 import io
+import system { OpenFile }
 import ./artwork { Artwork }
 import ./color { Color }
 import ./compromises
@@ -176,23 +177,37 @@ fn save(folder: Path, name: Str, picture: Grid<Color>) {
 // Puts an ordinary file in `folder`. It takes the place of a symbolic link in one step, where
 // `io.save` would write through the link.
 fn replace_file(folder: Path, name: Str, bytes: [u8]) {
-  claim before SaveBatch.stage(_, _, staged, options, _) {
-    staged == name and options.overwrite == :link
+  claim before with_uncommitted_file_in(_, given_name, options, _) {
+    given_name == name and options.overwrite == :link
   }
 
-  claim before SaveBatch.stage(_, opened, _, _, _) {
+  claim before with_uncommitted_file_in(opened, _, _, _) {
     any io.Folder.open_to_edit(place) returned given {
       place == folder and identical(opened, given)
     }
   }
 
-  claim if succeeds {
-    SaveBatch.stage returned _ and file_changes.save_many returned _
+  // The bytes, and nothing else, are written to the draft before it takes the name.
+  claim before OpenFile.write_at(_, at, written) { at == 0 and written == bytes }
+  claim before PendingFile.commit(draft) {
+    any OpenFile.write_at(file, _, _) returned _ { identical(file.id(), draft.file) }
   }
 
-  claim never uses files except [io.Folder.open_to_edit, file_changes.save_many, SaveBatch.stage]
+  claim if succeeds {
+    PendingFile.commit returned _ and with_uncommitted_file_in returned _
+  }
+
+  claim never uses files except [
+    io.Folder.open_to_edit,
+    with_uncommitted_file_in,
+    OpenFile.write_at,
+    PendingFile.commit,
+  ]
 
   opened = io.Folder.open_to_edit(folder)
   options = SaveOptions { mode: 0o666, overwrite: :link }
-  file_changes.save_many((edit batch) => batch.stage(opened, name, options, add => add(bytes)))
+  with_uncommitted_file_in(opened, name, options, draft => {
+    draft.file.write_at(0, bytes) catch reason { fail opened.error(name, reason) }
+    draft.commit()
+  })
 }
