@@ -1,28 +1,17 @@
 // These tests run the real main on a simulated machine.
 import codec
-import file_details
 import sha256
 import server/scenarios {
   CommandResult, check_concurrent, main_host, read_file, read_file_bytes, run_command, write_file,
 }
+import ./end_to_end/helpers {
+  in_the_way, look_at, make_folder, make_hard_link, make_link, names_in, offer_of_auto_start,
+  on_disk, one_dark_pixel, painted, pictures_in, refused, saved_colors, set_permissions, word_oi,
+}
 
-fn with_tool(scene: fn()) {
+pub fn with_tool(scene: fn()) {
   scenarios.run(main, autostart: false, files: [("file", "not a folder")], scene)
 }
-
-// The colors of a saved picture, in reading order.
-fn saved_colors(name: Str, width: Int, height: Int) -> List<Color> {
-  bytes = read_file_bytes(name) else panic("{name} wasn't saved")
-  body = bytes.strip_prefix("P6\n{width} {height}\n255\n") else panic("{name} has a bad header")
-  expect body.size == 3 * width * height
-  body.chunks(3).map(pixel => rgb(pixel[0], pixel[1], pixel[2]))
-}
-
-fn refused(message: Str) -> CommandResult {
-  CommandResult { exit_code: 1, stderr: "bloom: {message}\n" }
-}
-
-const offer_of_auto_start = "bloom: or give --auto-start, which starts every area\n"
 
 test "a print holds the whole cube" with scenarios {
   with_tool(() => {
@@ -236,46 +225,45 @@ test "each listed compromise has its color in the print, and its ring on the map
 
 test "a canvas that can't be filled is refused, and nothing is saved" with scenarios {
   with_tool(() => {
-    expect run_command("out --size 9x9 --wall 2,0:2,8 --wall 7,8:8,7 --wall-width 1")
-      == CommandResult {
-        exit_code: 1,
-        stderr: "bloom: a walled-off area of 18 pixels has no starting point, such as --start 0,0\n"
-          + "bloom: a walled-off area of 1 pixel has no starting point, such as --start 8,8\n"
-          + "bloom: any --start takes the place of the default one, so also give --start 4,4\n"
-          + offer_of_auto_start,
-      }
+    expect run_command("out --size 9x9 --wall 2,0:2,8 --wall 7,8:8,7 --wall-width 1") == refused([
+      "a walled-off area of 18 pixels has no starting point, such as --start 0,0",
+      "a walled-off area of 1 pixel has no starting point, such as --start 8,8",
+      "any --start takes the place of the default one, so also give --start 4,4",
+      offer_of_auto_start,
+    ])
 
     expect run_command("out --size 1x1 --shape ring")
-      == refused("the shape and walls leave no pixel open")
+      == refused(["the shape and walls leave no pixel open"])
     expect run_command("out --size 2x2 --wall 0,0:1,1")
-      == refused("the shape and walls leave no pixel open")
+      == refused(["the shape and walls leave no pixel open"])
     expect run_command("out --size 9x9 --start -1,4")
-      == refused("the starting point -1,4 is off the canvas")
+      == refused(["the starting point -1,4 is off the canvas"])
     expect run_command("out --size 9x9 --shape ring --start 4,4")
-      == refused("the starting point 4,4 is on a wall or outside the shape")
+      == refused(["the starting point 4,4 is on a wall or outside the shape"])
     expect run_command("out --size 9x9 --start 1,2 --start 1,2")
-      == refused("the starting point 1,2 is given twice")
+      == refused(["the starting point 1,2 is given twice"])
     expect read_file_bytes("out/bloom.ppm") is none
   })
 }
 
 test "a report of walled-off areas names the default start, if it was used" with scenarios {
   with_tool(() => {
-    expect run_command("out --wall 100,0:100,511") == CommandResult {
-      exit_code: 1,
-      stderr: "bloom: a walled-off area of 50,688 pixels has no starting point, such as --start 0,0\n"
-        + "bloom: any --start takes the place of the default one, so also give --start 256,256\n"
-        + offer_of_auto_start,
-    }
+    expect run_command("out --wall 100,0:100,511") == refused([
+      "a walled-off area of 50,688 pixels has no starting point, such as --start 0,0",
+      "any --start takes the place of the default one, so also give --start 256,256",
+      offer_of_auto_start,
+    ])
 
     // This wall covers the middle pixel.
     command = "out --size 9x3 --paper #010203 --wall 4,0:4,2 --wall-width 1"
-    expect run_command(command).stderr.ends_with("so also give --start 3,1\n{offer_of_auto_start}")
-    expect run_command("{command} --start 3,1") == CommandResult {
-      exit_code: 1,
-      stderr: "bloom: a walled-off area of 12 pixels has no starting point, such as --start 5,0\n"
-        + offer_of_auto_start,
-    }
+    right_side = "a walled-off area of 12 pixels has no starting point, such as --start 5,0"
+    expect run_command(command) == refused([
+      right_side,
+      "any --start takes the place of the default one, so also give --start 3,1",
+      offer_of_auto_start,
+    ])
+
+    expect run_command("{command} --start 3,1") == refused([right_side, offer_of_auto_start])
 
     expect run_command("{command} --start 5,0 --start 3,1").stdout.lines() == [
       "Placed 24 of the 27 colors of a 3x3x3 cube.",
@@ -316,23 +304,21 @@ test "adding every --start that a report names is enough" with scenarios {
 // Rooms are one pixel wide, with a wall between each and the next.
 test "every wall and starting point counts, and every area without one is named" with scenarios {
   started = each(1..=9)
-  var command = "out --size 17x2 --wall-width 1 --stages 0", complaints = ""
+  var command = "out --size 17x2 --wall-width 1 --stages 0", complaints = List<Text>()
   for room in 0..9 {
     if room > 0 { command.add(" --wall {2 * room - 1},0:{2 * room - 1},1") }
     start = "--start {2 * room},0"
     if room < started {
       command.add(" {start}")
     } else {
-      complaints.add(
-        "bloom: a walled-off area of 2 pixels has no starting point, such as {start}\n"
-      )
+      complaints.push("a walled-off area of 2 pixels has no starting point, such as {start}")
     }
   }
 
-  if started < 9 { complaints.add(offer_of_auto_start) }
+  if started < 9 { complaints.push(offer_of_auto_start) }
   with_tool(() => {
     result = run_command(command)
-    expect result.stderr == complaints and result.exit_code == Int(started < 9)
+    expect result.stderr == refused(complaints).stderr and result.exit_code == Int(started < 9)
   })
 }
 
@@ -372,10 +358,6 @@ test "a picture that can't be saved exits with 3, and reports no success" with s
   })
 }
 
-fn names_in(folder: Path) -> List<Text> {
-  main_host().run_function(() => io.list_names(folder) catch _ { panic("there's no such folder") })
-}
-
 test "a second run replaces the first one's pictures, whatever their count" with scenarios {
   with_tool(() => {
     expect run_command("out --size 4x4 --stages 8").exit_code == 0
@@ -384,13 +366,6 @@ test "a second run replaces the first one's pictures, whatever their count" with
     expect saved_colors("out/compromises.ppm", 3, 2).size == 6
     expect names_in("out") == ["bloom.ppm", "compromises.ppm", "stage-1-of-1.ppm"]
   })
-}
-
-// The name and contents of each picture. A save that's killed may leave a hidden file, which isn't
-// one.
-fn pictures_in(folder: Path) -> Map<Text, List<u8>?> {
-  names = names_in(folder).filter(name => not name.starts_with("."))
-  Map.of(names, name => (name, read_file_bytes("{folder.display()}/{name}")))
 }
 
 // From ten stages up, their numbers are padded.
@@ -419,12 +394,7 @@ test "a run removes stray stages, and none of the artist's own files" with scena
   ]
 
   with_tool(() => {
-    main_host().run_function(() => {
-      for name in ["kept", "stage-3-of-8.ppm", "stage-4-of-8.ppm"] {
-        io.make_folders("out/{name}") catch _ { panic("the folder should be made") }
-      }
-    })
-
+    for name in ["kept", "stage-3-of-8.ppm", "stage-4-of-8.ppm"] { make_folder("out/{name}") }
     for name in stages { write_file("out/{name}", "old") }
     for name in her_own { write_file("out/{name}", "mine") }
     expect run_command("out --size 1x1 --stages 0")
@@ -495,21 +465,10 @@ test "a write-protected picture stops a run before any picture is changed" with 
   with_tool(() => {
     expect run_command("out --size 3x3 --stages 2").exit_code == 0
     earlier = pictures_in("out")
-    main_host().run_function(() => {
-      file_details.chmod("out/{name}", 0o444) catch _ { panic("the picture should be there") }
-    })
-
+    set_permissions("out/{name}", 0o444)
     result = run_command("out --size 4x2 --stages {stages}")
     expect result.exit_code == 3 and result.stderr.contains(name)
     expect pictures_in("out") == earlier
-  })
-}
-
-fn make_link(at: Str, target: Str) {
-  main_host().run_function(() => {
-    file_details.make_symlink_below(io.Folder.open_to_edit("."), at, target) catch e {
-      panic("the link should be made: {e}")
-    }
   })
 }
 
@@ -526,7 +485,7 @@ test "a print takes the place of a link, and the kept print that it led to stays
 }
 
 // What an artist might have in and around her folder. A run with one stage saves the first three.
-table Spot      | path: Str {
+table Place     | path: Str {
   print         | "out/bloom.ppm"
   stage         | "out/stage-1-of-1.ppm"
   map           | "out/compromises.ppm"
@@ -537,71 +496,44 @@ table Spot      | path: Str {
 }
 
 // A detour is a symbolic link that's written by way of the folder above, as in ../out/mine.ppm.
-type Thing = file | protected_file | subfolder | link(Spot) | detour(Spot) | hard_link(Spot)
-type Clutter = Map<Spot, Thing>
+type Thing = file | protected_file | subfolder | link(Place) | detour(Place) | hard_link(Place)
+type Clutter = Map<Place, Thing>
 
 // The path of `to` from the folder that holds `at`, by way of `top` if that holds them both.
-fn relative_path(at: Spot, to: Spot, top: Str) -> Text {
+fn relative_path(at: Place, to: Place, top: Str) -> Text {
   common = if at.path.starts_with(top) and to.path.starts_with(top) { top } else { "" }
   "../".repeat(at.path.trim_prefix(common).count("/")) + to.path.trim_prefix(common)
 }
 
-fn put_in_place(clutter: Clutter) {
-  main_host().run_function(() => {
-    {
-      here = io.Folder.open_to_edit(".")
-      here.make_folders("out/kept")
-      for spot, thing in clutter {
-        match thing {
-          :subfolder => here.make_folders(spot.path)
-          :link(target) =>
-            file_details.make_symlink_below(here, spot.path, relative_path(spot, target, "out/"))
-          :detour(target) =>
-            file_details.make_symlink_below(here, spot.path, relative_path(spot, target, ""))
-          :hard_link(twin) if clutter.get(twin) == :file and here.exists(twin.path) =>
-            file_details.make_hard_link_in(here, twin.path, spot.path)
-          :file | :hard_link(_) => here.save(spot.path, spot.name)
-          :protected_file => here.save(spot.path, spot.name, mode: 0o444)
-        }
-      }
-
-      here.sync_tree()
-    } catch e {
-      panic("the folder should be filled: {e}")
+fn set_up(clutter: Clutter) {
+  make_folder("out/kept")
+  for place, thing in clutter {
+    match thing {
+      :subfolder => make_folder(place.path)
+      :link(target) => make_link(place.path, relative_path(place, target, "out/"))
+      :detour(target) => make_link(place.path, relative_path(place, target, ""))
+      :hard_link(twin) if clutter.get(twin) == :file and look_at(twin.path) != :nothing =>
+        make_hard_link(place.path, twin.path)
+      :file | :protected_file | :hard_link(_) => write_file(place.path, place.name)
     }
-  })
-}
 
-type Found = nothing | subfolder | link(List<u8>) | file(contents: List<u8>, mode: Int)
+    if thing == :protected_file { set_permissions(place.path, 0o444) }
+  }
 
-// Follows no link.
-fn look_at(path: Str) -> Found {
-  main_host().run_function(() => {
-    {
-      here = io.Folder.open_to_read(".")
-      details = file_details.metadata_in(here, path) else return Found.nothing
-      match details.kind {
-        :folder => Found.subfolder
-        :link => Found.link(file_details.link_target_in(here, path))
-        else => Found.file(here.read(path), details.mode)
-      }
-    } catch e {
-      panic("the folder should be readable: {e}")
-    }
-  })
+  on_disk(here => here.sync_tree())
 }
 
 type End = replaceable | subfolder | off_limits
 
 // Where the links from `first` end. Only a stage's have to stay in the folder all the way.
-fn follow(clutter: Clutter, first: Spot) -> End {
-  var spot = first
-  for _ in Spot.all {
+fn follow(clutter: Clutter, first: Place) -> End {
+  var place = first
+  for _ in Place.all {
     // A name with nothing at it does as well as a file.
-    match clutter.get(spot) else Thing.file {
+    match clutter.get(place) else Thing.file {
       :detour(_) | :link(:outside) if first is :stage | :earlier_stage => return :off_limits
-      :link(target) | :detour(target) => spot = target
-      _ if spot == :outside => return :off_limits
+      :link(target) | :detour(target) => place = target
+      _ if place == :outside => return :off_limits
       :file | :hard_link(_) => return :replaceable
       :protected_file => return :off_limits
       :subfolder => return :subfolder
@@ -612,20 +544,20 @@ fn follow(clutter: Clutter, first: Spot) -> End {
 }
 
 fn check_run_among(clutter: Clutter) {
-  saved = [Spot.print, :stage, :map]
-  can_save = saved.all(spot => follow(clutter, spot) == :replaceable)
+  saved = [Place.print, :stage, :map]
+  can_save = saved.all(place => follow(clutter, place) == :replaceable)
     and follow(clutter, :earlier_stage) != :off_limits
 
-  put_in_place(clutter)
-  var expected = Map.of(Spot.all, spot => (spot, look_at(spot.path)))
+  set_up(clutter)
+  var expected = Map.of(Place.all, place => (place, look_at(place.path)))
   if can_save {
     expect run_command("new/out --size 2x2 --stages 1").exit_code == 0
-    for spot in saved { expected[spot] = look_at("new/{spot.path}") }
+    for place in saved { expected[place] = look_at("new/{place.path}") }
     if follow(clutter, :earlier_stage) == :replaceable { expected[:earlier_stage] = :nothing }
   }
 
   expect run_command("out --size 2x2 --stages 1").exit_code == if can_save { 0 } else { 3 }
-  for spot, found in expected { expect look_at(spot.path) == found }
+  for place, found in expected { expect look_at(place.path) == found }
 }
 
 test "whatever is in the folder, a run saves its own pictures and changes nothing else" (
@@ -635,9 +567,9 @@ test "whatever is in the folder, a run saves its own pictures and changes nothin
 }
 
 test "whatever a picture's name links to, the same holds" with scenarios {
-  (picture, target) = (each(Spot.print, :stage, :map, :earlier_stage), each(Spot.all))
+  (picture, target) = (each(Place.print, :stage, :map, :earlier_stage), each(Place.all))
   thing: Thing? = each(none, :file, :protected_file, :subfolder, :link(:below), :link(picture))
-  var clutter = Map<Spot, Thing>()
+  var clutter = Map<Place, Thing>()
   if thing is some(there) { clutter[target] = there }
   clutter[picture] = each(Thing.link(target), :detour(target))
   with_tool(() => check_run_among(clutter))
@@ -645,7 +577,7 @@ test "whatever a picture's name links to, the same holds" with scenarios {
 
 test "whatever stops a run, bloom.ppm is still the link or else the whole print" with scenarios {
   with_tool(() => {
-    put_in_place(Map.of_pairs([(Spot.below, Thing.file), (Spot.print, Thing.link(:below))]))
+    set_up(Map.of_pairs([(Place.below, Thing.file), (Place.print, Thing.link(:below))]))
     (link, kept) = (look_at("out/bloom.ppm"), look_at("out/kept/best.ppm"))
     expect run_command("undisturbed --size 4x2 --stages 0").exit_code == 0
 
@@ -659,22 +591,10 @@ test "whatever stops a run, bloom.ppm is still the link or else the whole print"
 test "a print that's an ordinary file keeps its permissions" with scenarios {
   with_tool(() => {
     write_file("out/bloom.ppm", "old")
-    main_host().run_function(() => {
-      file_details.chmod("out/bloom.ppm", 0o640) catch _ { panic("the print should be there") }
-    })
-
+    set_permissions("out/bloom.ppm", 0o640)
     expect run_command("out --size 2x2").exit_code == 0
     expect look_at("out/bloom.ppm") is :file(_, 0o640)
   })
-}
-
-const word_oi = "P1\n# the word Oi\n5 5\n11101\n10100\n10101\n10101\n11101\n"
-
-// The rows of the print, with # for a color and . for black paper.
-fn painted(width: Int, height: Int) -> Text {
-  colors = saved_colors("out/bloom.ppm", width, height)
-  marks = colors.map(color => if color == rgb(0, 0, 0) { "." } else { "#" })
-  marks.chunks(width).map(row => row.join("")).join(" ")
 }
 
 test "the bloom grows where the stencil is dark, or light if it's inverted" with scenarios {
@@ -712,7 +632,7 @@ test "a gray of exactly half the maximum is closed, so it can't be a start" with
     ]
 
     expect run_command("out --stencil gray.pgm --auto-start --start 2,0")
-      == refused("the starting point 2,0 is on a wall or outside the shape")
+      == refused(["the starting point 2,0 is on a wall or outside the shape"])
   })
 }
 
@@ -729,7 +649,7 @@ test "a stencil stretches to the canvas, where the shape and walls still close p
 
     // The default size counts too, once it's typed.
     expect run_command("out --stencil l.pbm --size 512x512 --start 256,255")
-      == refused("the starting point 256,255 is on a wall or outside the shape")
+      == refused(["the starting point 256,255 is on a wall or outside the shape"])
   })
 }
 
@@ -751,11 +671,10 @@ test "what a stencil closes counts as outside the shape in a refusal" with scena
 }
 
 fn nothing_open(stencil_path: Str) -> CommandResult {
-  CommandResult {
-    exit_code: 1,
-    stderr: "bloom: the stencil \"{stencil_path}\", the shape and the walls leave no pixel open\n"
-      + "bloom: a stencil is open where it's dark, or with --invert where it's light\n",
-  }
+  refused([
+    "the stencil \"{stencil_path}\", the shape and the walls leave no pixel open",
+    "a stencil is open where it's dark, or with --invert where it's light",
+  ])
 }
 
 test "a stencil is named when no pixel is open" with scenarios {
@@ -770,7 +689,7 @@ test "a stencil is named when no pixel is open" with scenarios {
     expect run_command("out --stencil dot.pbm --wall 0,0:0,1 --wall-width 1 --auto-start")
       == nothing_open("dot.pbm")
     expect run_command("out --size 2x1 --wall 0,0:1,0")
-      == refused("the shape and walls leave no pixel open")
+      == refused(["the shape and walls leave no pixel open"])
   })
 }
 
@@ -819,7 +738,7 @@ test "a bad stencil is named with what's wrong, and nothing is touched" with sce
     earlier = pictures_in("out")
     for words in ["out", "new --size 1x1"] {
       expect run_command("{words} --stencil short.pgm")
-        == refused("the stencil \"short.pgm\" {complaint}")
+        == refused(["the stencil \"short.pgm\" {complaint}"])
     }
 
     expect pictures_in("out") == earlier and not names_in(".").has("new")
@@ -829,10 +748,10 @@ test "a bad stencil is named with what's wrong, and nothing is touched" with sce
 test "a stencil that can't be read exits with 1" with scenarios {
   with_tool(() => {
     expect run_command("out --stencil gone.pbm")
-      == refused("the stencil \"gone.pbm\" can't be read: no such file or folder")
+      == refused(["the stencil \"gone.pbm\" can't be read: no such file or folder"])
     expect run_command("folder --size 1x1").exit_code == 0
     expect run_command("out --stencil folder")
-      == refused("the stencil \"folder\" can't be read: it's a folder")
+      == refused(["the stencil \"folder\" can't be read: it's a folder"])
     expect not names_in(".").has("out")
   })
 }
@@ -843,18 +762,12 @@ test "whatever denies access to a stencil, the message ends with advice" with sc
     write_file("art/s.pbm", one_dark_pixel)
     make_link("linked", "art")
     make_link("s.pbm", "art/s.pbm")
-    main_host().run_function(() => {
-      file_details.set_metadata(io.Folder.open_to_edit("."), locked, mode: 0) catch _ {
-        panic("it should be there")
-      }
-    })
-
+    set_permissions(locked, 0)
     for folder in ["out", "."] {
-      expect run_command("{folder} --stencil {path}") == CommandResult {
-        exit_code: 1,
-        stderr: "bloom: the stencil \"{path}\" can't be read: access is denied\n"
-          + "bloom: if a symbolic link leads to the stencil, name it by its real path\n",
-      }
+      expect run_command("{folder} --stencil {path}") == refused([
+        "the stencil \"{path}\" can't be read: access is denied",
+        "if a symbolic link leads to the stencil, name it by its real path",
+      ])
     }
   })
 }
@@ -865,13 +778,6 @@ test "--invert without a stencil is a bad command line" with scenarios {
     expect result.exit_code == 2 and result.stderr.contains("--invert needs --stencil")
   })
 }
-
-fn in_the_way(path: Str) -> CommandResult {
-  advice = "so copy it or choose another folder"
-  refused("the stencil \"{path}\" would be replaced or removed by this run, {advice}")
-}
-
-const one_dark_pixel = "P3\n1 1\n255\n0 0 0\n"
 
 test "a stencil that the run would replace or remove is refused, however it's written"
     with scenarios {
@@ -1007,7 +913,7 @@ test "--auto-start starts every letter" with scenarios {
     write_file("oi.pbm", word_oi)
     refusal = run_command("out --stencil oi.pbm")
     expect refusal.exit_code == 1 and refusal.stdout == ""
-    expect refusal.stderr.ends_with(offer_of_auto_start)
+    expect refusal.stderr.ends_with(refused([offer_of_auto_start]).stderr)
 
     expect run_command("out --stencil oi.pbm --auto-start").stdout.lines() == [
       "Placed 16 of the 27 colors of a 3x3x3 cube.",
@@ -1073,12 +979,13 @@ test "--auto-start needs no stencil, and the artist's own starts are still check
     ]
 
     expect run_command("{command} --start 9,0")
-      == refused("the starting point 9,0 is off the canvas")
+      == refused(["the starting point 9,0 is off the canvas"])
     expect run_command("{command} --start 4,1")
-      == refused("the starting point 4,1 is on a wall or outside the shape")
-    expect run_command("{command} --start 8,0") == refused("the starting point 8,0 is given twice")
+      == refused(["the starting point 4,1 is on a wall or outside the shape"])
+    expect run_command("{command} --start 8,0")
+      == refused(["the starting point 8,0 is given twice"])
     expect run_command("out --size 1x1 --shape ring --auto-start")
-      == refused("the shape and walls leave no pixel open")
+      == refused(["the shape and walls leave no pixel open"])
   })
 }
 
@@ -1259,13 +1166,13 @@ test "a start's point is checked whatever its color" with scenarios {
   with_tool(() => {
     for again in ["4,4=gold", "4,4=blue", "4,4"] {
       expect run_command("out --size 8x8 --start 4,4=blue --start {again}")
-        == refused("the starting point 4,4 is given twice")
+        == refused(["the starting point 4,4 is given twice"])
     }
 
     expect run_command("out --size 1x1 --start 0,0=blue --start -1,0=red")
-      == refused("the starting point -1,0 is off the canvas")
+      == refused(["the starting point -1,0 is off the canvas"])
     expect run_command("out --size 9x9 --shape ring --start 4,4=blue")
-      == refused("the starting point 4,4 is on a wall or outside the shape")
+      == refused(["the starting point 4,4 is on a wall or outside the shape"])
     for start in ["4", "4=blue", "=blue", "4=blurple"] {
       expect run_command("out --start {start}") == CommandResult {
         exit_code: 2,
