@@ -566,7 +566,8 @@ test "whatever is in the folder, a run saves its own pictures and changes nothin
   with_tool(() => check_run_among(clutter))
 }
 
-test "whatever a picture's name links to, the same holds" with scenarios {
+test "whatever a picture's name links to, a run changes nothing but its own pictures"
+    with scenarios {
   (picture, target) = (each(Place.print, :stage, :map, :earlier_stage), each(Place.all))
   thing: Thing? = each(none, :file, :protected_file, :subfolder, :link(:below), :link(picture))
   var clutter = Map<Place, Thing>()
@@ -693,7 +694,7 @@ test "a stencil is named when no pixel is open" with scenarios {
   })
 }
 
-test "that's said exactly if no pixel is open, whatever closed them and whatever the starts"
+test "a stencil is blamed exactly if no pixel is open, whatever the walls, shape and starts"
     with scenarios {
   (pixels, is_inverted) = (each("00", "01", "10", "11"), each(false, true))
 
@@ -795,7 +796,8 @@ test "a stencil that the run would replace or remove is refused, however it's wr
   })
 }
 
-test "any other stencil is used and left as it was, even in the folder" with scenarios {
+test "a stencil that's out of the way is used and left as it was, even in the folder"
+    with scenarios {
   path = each("out/mine.ppm", "out/stage-9-of-8.ppm", "out/kept/stage-1-of-3.ppm", "bloom.ppm")
   with_tool(() => {
     for folder in ["out", "out/kept"] { expect run_command("{folder} --size 2x2").exit_code == 0 }
@@ -816,15 +818,17 @@ test "a failing disk can't make a run overlook that its stencil is in the way" w
   })
 }
 
-test "nor can another run that's saving over it" with scenarios {
+test "a run can't overlook that its stencil is in the way while another saves over it"
+    with scenarios {
   with_tool(() => {
     expect run_command("out --size 2x2 --stages 0").exit_code == 0
     check_concurrent("out --size 3x3 --stages 0", "out --stencil out/bloom.ppm")
   })
 }
 
+const one_pixel = CommandResult { stdout: "Placed 1 of the 8 colors of a 2x2x2 cube.\n" }
+
 test "a folder that ends in /. gets its pictures" with scenarios {
-  one_pixel = CommandResult { stdout: "Placed 1 of the 8 colors of a 2x2x2 cube.\n" }
   with_tool(() => {
     write_file("out/notes.txt", "mine\n")
     expect run_command("out/. --size 4x4") == CommandResult {
@@ -840,6 +844,13 @@ test "a folder that ends in /. gets its pictures" with scenarios {
     write_file("plain/notes.txt", "mine\n")
     expect run_command("plain --size 4x4").exit_code == 0
     expect pictures_in("out") == pictures_in("plain")
+  })
+}
+
+test "a print that's saved in a folder that ends in /. can be read back as a stencil"
+    with scenarios {
+  with_tool(() => {
+    expect run_command("out/. --size 4x4").exit_code == 0
     expect run_command("copy --stencil out/bloom.ppm --auto-start").stdout.lines() == [
       "Placed 9 of the 27 colors of a 3x3x3 cube.",
       "Added 1 starting point: 2,2",
@@ -850,14 +861,27 @@ test "a folder that ends in /. gets its pictures" with scenarios {
       "  #00ff00 at 3,2 was 180.3 from its neighbors' average",
       "  #007f7f at 3,1 was 156.0 from its neighbors' average",
     ]
+  })
+}
 
+test "a stencil is found to be in the way in a folder that ends in /." with scenarios {
+  with_tool(() => {
+    expect run_command("out/. --size 4x4").exit_code == 0
     write_file("out/stage-2-of-8.ppm", one_dark_pixel)
     expect run_command("out/. --stencil out/stage-2-of-8.ppm") == in_the_way("out/stage-2-of-8.ppm")
+  })
+}
 
+test "a missing folder that ends in /./. is made, along with the one above it" with scenarios {
+  with_tool(() => {
     expect run_command("new/deeper/./. --size 1x1") == one_pixel
     expect run_command("dot --size 1x1") == one_pixel
     expect pictures_in("new/deeper") == pictures_in("dot")
+  })
+}
 
+test "the working folder gets its pictures when it's written as ./." with scenarios {
+  with_tool(() => {
     write_file("dot.pbm", "P1\n2 1\n10\n")
     expect run_command("./. --stencil dot.pbm") == one_pixel
     expect run_command("dot --stencil dot.pbm") == one_pixel
