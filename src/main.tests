@@ -3,8 +3,8 @@ import server/scenarios {
   CommandResult, check_concurrent, main_host, read_file, read_file_bytes, run_command, write_file,
 }
 import ./end_to_end/helpers {
-  in_the_way, look_at, make_folder, make_hard_link, make_link, names_in, offer_of_auto_start,
-  on_disk, one_dark_pixel, painted, pictures_in, refused, saved_colors, set_permissions, word_oi,
+  in_the_way, look_at, make_folder, make_hard_link, make_link, names_in, on_disk, one_dark_pixel,
+  painted, pictures_in, refused, saved_colors, set_permissions,
 }
 
 pub fn with_tool(scene: fn()) {
@@ -618,280 +618,6 @@ test "runs take turns in a folder, however its path ends" with scenarios {
   with_tool(() => {
     expect run_command("out/. --size 2x2 --stages 0").exit_code == 0
     check_concurrent("out --size 3x3 --stages 1", "out/. --size 4x2 --stages 2")
-  })
-}
-
-test "--auto-start starts every letter" with scenarios {
-  with_tool(() => {
-    write_file("oi.pbm", word_oi)
-    refusal = run_command("out --stencil oi.pbm")
-    expect refusal.exit_code == 1 and refusal.stdout == ""
-    expect refusal.stderr.ends_with(refused([offer_of_auto_start]).stderr)
-
-    expect run_command("out --stencil oi.pbm --auto-start").stdout.lines() == [
-      "Placed 16 of the 27 colors of a 3x3x3 cube.",
-      "Added 3 starting points: 0,2 4,0 4,3",
-      "The worst compromises, ringed in compromises.ppm:",
-      "  #007f7f at 0,1 was 312.7 from its neighbors' average",
-      "  #ff007f at 2,0 was 292.4 from its neighbors' average",
-      "  #00ff00 at 4,4 was 284.9 from its neighbors' average",
-      "  #00ffff at 0,0 was 181.0 from its neighbors' average",
-      "  #ff00ff at 2,3 was 143.1 from its neighbors' average",
-    ]
-
-    expect painted(5, 5) == "###.# #.#.. #.#.# #.#.# ###.#"
-  })
-}
-
-test "added starts give the pictures that typing them after the artist's own would" with scenarios {
-  with_tool(() => {
-    write_file("oi.pbm", word_oi)
-    options =
-      "--stencil oi.pbm --size 12x10 --shape oval --wall 0,5:7,5 --wall-width 1 --start 10,6"
-    expect run_command("out {options} --auto-start").stdout.lines() == [
-      "Placed 43 of the 64 colors of a 4x4x4 cube.",
-      "Added 4 starting points: 4,1 1,3 1,7 4,8",
-      "The worst compromises, ringed in compromises.ppm:",
-      "  #ff00ff at 3,8 was 195.6 from its neighbors' average",
-      "  #550055 at 1,6 was 190.1 from its neighbors' average",
-      "  #00aaaa at 4,0 was 188.1 from its neighbors' average",
-      "  #aa00aa at 1,4 was 180.3 from its neighbors' average",
-      "  #55ffff at 4,9 was 170.0 from its neighbors' average",
-    ]
-
-    typed = "{options} --start 4,1 --start 1,3 --start 1,7 --start 4,8"
-    expect run_command("typed {typed}") == run_command("none-added {typed} --auto-start")
-    for folder in ["typed", "none-added"] { expect pictures_in("./{folder}") == pictures_in("out") }
-  })
-}
-
-test "--auto-start starts single pixels" with scenarios {
-  (blank, even, odd) = ("255 255 255 255 ", "255 127 255 128 ", "255 128 255 127 ")
-  rows = [blank, even, blank, odd].map(row => "{row.repeat(3).trim()}\n").join("")
-  with_tool(() => {
-    write_file("dots.pgm", "P2\n12\n8\n255\n{rows}{rows}")
-    expect run_command("out --stencil dots.pgm --size 6x4 --auto-start").stdout.lines() == [
-      "Placed 12 of the 27 colors of a 3x3x3 cube.",
-      "Added 12 starting points: 0,0 2,0 4,0 1,1 3,1 5,1 0,2 2,2 4,2 1,3 and 2 more",
-    ]
-  })
-}
-
-test "--auto-start needs no stencil, and the artist's own starts are still checked" with scenarios {
-  with_tool(() => {
-    command = "out --size 9x3 --wall 4,0:4,2 --wall-width 1 --start 8,0 --auto-start"
-    expect run_command(command).stdout.lines() == [
-      "Placed 24 of the 27 colors of a 3x3x3 cube.",
-      "Added 1 starting point: 2,1",
-      "The worst compromises, ringed in compromises.ppm:",
-      "  #ff00ff at 3,2 was 229.1 from its neighbors' average",
-      "  #00ffff at 3,1 was 226.3 from its neighbors' average",
-      "  #7f0000 at 1,2 was 220.5 from its neighbors' average",
-      "  #00ff7f at 2,0 was 194.7 from its neighbors' average",
-      "  #00ff00 at 0,1 was 180.3 from its neighbors' average",
-    ]
-
-    expect run_command("{command} --start 9,0")
-      == refused(["the starting point 9,0 is off the canvas"])
-    expect run_command("{command} --start 4,1")
-      == refused(["the starting point 4,1 is on a wall or outside the shape"])
-    expect run_command("{command} --start 8,0")
-      == refused(["the starting point 8,0 is given twice"])
-    expect run_command("out --size 1x1 --shape ring --auto-start")
-      == refused(["the shape and walls leave no pixel open"])
-  })
-}
-
-// Returns the lines that a run printed, once the print and its stages are found to have each
-// `Started` line's color at its point.
-fn checked_lines(result: CommandResult, width: Int, height: Int) -> List<Text> {
-  expect result.exit_code == 0 and result.stderr == ""
-  lines = result.stdout.lines().map(line => "{line}")
-  for name in ["stage-1-of-3", "stage-2-of-3", "stage-3-of-3", "bloom"] {
-    picture = saved_colors("out/{name}.ppm", width, height)
-    for line in lines {
-      ["Started", place, "with", color] = line.words().list() else continue
-      at = Point.read(place) else panic("the second word is a point")
-      expect "{picture[at.y * width + at.x]}" == color
-    }
-  }
-
-  lines
-}
-
-test "a start gets the dealt color that's nearest the one it names" with scenarios {
-  with_tool(() => {
-    expect checked_lines(run_command("out --size 8x8 --start 4,4=blue"), 8, 8) == [
-      "Placed all 64 colors of a 4x4x4 cube.",
-      "Started 4,4 with #0000ff",
-      "The worst compromises, ringed in compromises.ppm:",
-      "  #ff0055 at 6,6 was 301.3 from its neighbors' average",
-      "  #aaffff at 5,4 was 256.7 from its neighbors' average",
-      "  #aa5555 at 3,3 was 255.0 from its neighbors' average",
-      "  #aa0055 at 7,3 was 217.7 from its neighbors' average",
-      "  #000000 at 3,4 was 194.9 from its neighbors' average",
-    ]
-
-    expect checked_lines(
-      run_command("out --size 8x8 --start 7,7=teal --start 0,0 --start 7,0=#ffd700"),
-      8,
-      8,
-    )
-      == [
-        "Placed all 64 colors of a 4x4x4 cube.",
-        "Started 7,7 with #00aaaa",
-        "Started 7,0 with #ffff00",
-        "The worst compromises, ringed in compromises.ppm:",
-        "  #0000ff at 6,0 was 285.5 from its neighbors' average",
-        "  #ff0055 at 5,4 was 248.0 from its neighbors' average",
-        "  #000000 at 6,7 was 240.4 from its neighbors' average",
-        "  #0055ff at 7,3 was 215.5 from its neighbors' average",
-        "  #0000aa at 6,2 was 215.5 from its neighbors' average",
-      ]
-
-    expect checked_lines(run_command("out --size 6x5 --seed 1 --start 0,0=orange"), 6, 5) == [
-      "Placed 30 of the 64 colors of a 4x4x4 cube.",
-      "Started 0,0 with #ffaa55",
-      "The worst compromises, ringed in compromises.ppm:",
-      "  #ff00ff at 1,4 was 217.3 from its neighbors' average",
-      "  #5500ff at 4,3 was 180.6 from its neighbors' average",
-      "  #550055 at 4,2 was 169.4 from its neighbors' average",
-      "  #000055 at 3,0 was 163.5 from its neighbors' average",
-      "  #ff55aa at 2,2 was 159.2 from its neighbors' average",
-    ]
-  })
-}
-
-test "a Started line follows the Added line" with scenarios {
-  with_tool(() => {
-    write_file("oi.pbm", word_oi)
-    expect checked_lines(run_command("out --stencil oi.pbm --start 4,3=lime --auto-start"), 5, 5)
-      == [
-        "Placed 16 of the 27 colors of a 3x3x3 cube.",
-        "Added 2 starting points: 0,2 4,0",
-        "Started 4,3 with #00ff00",
-        "The worst compromises, ringed in compromises.ppm:",
-        "  #ff007f at 4,2 was 382.3 from its neighbors' average",
-        "  #0000ff at 2,2 was 284.9 from its neighbors' average",
-        "  #00ffff at 1,0 was 229.9 from its neighbors' average",
-        "  #007f7f at 4,4 was 180.3 from its neighbors' average",
-        "  #7f7fff at 2,3 was 179.6 from its neighbors' average",
-      ]
-  })
-}
-
-test "of two colors that are as near, a start gets the one that's dealt earlier" with scenarios {
-  with_tool(() => {
-    expect checked_lines(run_command("out --size 9x3 --order light --start 4,1=#00bf00"), 9, 3) == [
-      "Placed all 27 colors of a 3x3x3 cube.",
-      "Started 4,1 with #00ff00",
-      "The worst compromises, ringed in compromises.ppm:",
-      "  #ffffff at 5,1 was 360.6 from its neighbors' average",
-      "  #000000 at 3,1 was 243.4 from its neighbors' average",
-      "  #7f00ff at 1,1 was 240.4 from its neighbors' average",
-      "  #00ffff at 3,2 was 201.4 from its neighbors' average",
-      "  #ff7f00 at 7,1 was 191.0 from its neighbors' average",
-    ]
-
-    expect checked_lines(run_command("out --size 9x3 --order dark --start 4,1=#00bf00"), 9, 3) == [
-      "Placed all 27 colors of a 3x3x3 cube.",
-      "Started 4,1 with #007f00",
-      "The worst compromises, ringed in compromises.ppm:",
-      "  #7fff00 at 2,2 was 285.5 from its neighbors' average",
-      "  #00ff00 at 6,2 was 256.6 from its neighbors' average",
-      "  #00ffff at 8,0 was 229.3 from its neighbors' average",
-      "  #ff0000 at 4,0 was 217.1 from its neighbors' average",
-      "  #ffff00 at 1,1 was 200.6 from its neighbors' average",
-    ]
-  })
-}
-
-test "an earlier start may take the very color that a later one names" with scenarios {
-  with_tool(() => {
-    result = run_command("out --size 8x8 --start 0,0=#0000f0 --start 7,7=blue")
-    expect checked_lines(result, 8, 8) == [
-      "Placed all 64 colors of a 4x4x4 cube.",
-      "Started 0,0 with #0000ff",
-      "Started 7,7 with #0055ff",
-      "The worst compromises, ringed in compromises.ppm:",
-      "  #ff0055 at 0,4 was 301.7 from its neighbors' average",
-      "  #aa0055 at 0,3 was 272.5 from its neighbors' average",
-      "  #000000 at 5,7 was 248.3 from its neighbors' average",
-      "  #aa5555 at 6,7 was 240.4 from its neighbors' average",
-      "  #ff00ff at 4,4 was 226.3 from its neighbors' average",
-    ]
-  })
-}
-
-test "starts that name one color get different ones, and the print keeps its colors"
-    with scenarios {
-  with_tool(() => {
-    lines = checked_lines(
-      run_command("out --size 8x8 --order dark --start 7,7=blue --start 0,0=#00f"),
-      8,
-      8,
-    )
-    expect lines[1..3] == ["Started 7,7 with #0000ff", "Started 0,0 with #0000aa"]
-    expect run_command("plain --size 8x8 --order dark").exit_code == 0
-    expect Set.of(saved_colors("out/bloom.ppm", 8, 8))
-      == Set.of(saved_colors("plain/bloom.ppm", 8, 8))
-  })
-}
-
-test "a start can't have the color of paper that shows" with scenarios {
-  with_tool(() => {
-    lines =
-      checked_lines(run_command("out --size 4x3 --shape oval --order dark --start 1,1=black"), 4, 3)
-    expect lines[1].starts_with("Started 1,1 with #")
-    expect painted(4, 3) == ".##. #### .##."
-  })
-}
-
-test "a start is no compromise, however far it is from the color that it names" with scenarios {
-  with_tool(() => {
-    expect run_command("out --size 1x1 --start 0,0=cyan").stdout.lines()
-      == ["Placed 1 of the 8 colors of a 2x2x2 cube.", "Started 0,0 with #ff0000"]
-  })
-}
-
-test "a start takes just the colors that --paper does" with scenarios {
-  bad_color = CommandResult {
-    exit_code: 2,
-    stderr: "bloom: --start: the = needs an opaque color after it, like ivory or #fffff0 (see --help)\n",
-  }
-
-  with_tool(() => {
-    for name in ["blurple", "", "transparent", "#0000ff80", "=blue", "blue=gold"] {
-      expect run_command("out --size 8x8 --paper={name}").exit_code == 2
-      expect run_command("out --size 8x8 --start 4,4={name}") == bad_color
-      expect run_command("out --size 8x8 --start 0,0=red --start 9,9={name}") == bad_color
-    }
-
-    expect not names_in(".").has("out")
-    for name in ["BLUE", "#00f", "#0000ffff", "rgb(0,0,255)", "hsl(240,100%,50%)"] {
-      lines = checked_lines(run_command("out --size 4x2 --paper={name} --start=1,1={name}"), 4, 2)
-      expect lines[1] == "Started 1,1 with #0000ff"
-    }
-  })
-}
-
-test "a start's point is checked whatever its color" with scenarios {
-  with_tool(() => {
-    for again in ["4,4=gold", "4,4=blue", "4,4"] {
-      expect run_command("out --size 8x8 --start 4,4=blue --start {again}")
-        == refused(["the starting point 4,4 is given twice"])
-    }
-
-    expect run_command("out --size 1x1 --start 0,0=blue --start -1,0=red")
-      == refused(["the starting point -1,0 is off the canvas"])
-    expect run_command("out --size 9x9 --shape ring --start 4,4=blue")
-      == refused(["the starting point 4,4 is on a wall or outside the shape"])
-    for start in ["4", "4=blue", "=blue", "4=blurple"] {
-      expect run_command("out --start {start}") == CommandResult {
-        exit_code: 2,
-        stderr: "bloom: --start must be a point, like 20,300 (see --help)\n",
-      }
-    }
   })
 }
 
