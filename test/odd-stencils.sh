@@ -60,6 +60,18 @@ ln -s ../out/bloom.ppm elsewhere/print.ppm
 refused out out/stencils/print.ppm 'access is denied'
 [ "$(tail -n 1 said)" = "$advice" ]
 
+# So can this one, but it's also a stage, and a stage's link may not leave the folder to come back.
+ln -sf ../out/kept/mine out/stage-1-of-3.ppm
+refused out out/stage-1-of-3.ppm 'access is denied'
+[ "$(tail -n 1 said)" = "$advice" ]
+
+# Another stencil isn't blamed for that stage.
+code=0
+"$PROGRAM" out --stencil original 2> said || code=$?
+[ "$code" -eq 3 ]
+[ "$(tail -n 1 said)" = 'bloom: "out/stage-1-of-3.ppm": access is denied' ]
+rm out/stage-1-of-3.ppm
+
 refused out /dev/zero "isn't a PBM"
 yes 'P1 2 1 11' | "$PROGRAM" out --stencil /dev/stdin > said
 grep -q 'Placed 2 of' said

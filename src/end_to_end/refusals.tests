@@ -28,6 +28,15 @@ test "a canvas that can't be filled is refused, and nothing is saved" with scena
   })
 }
 
+test "with no stencil and no pixel open, a --start is what's refused" with scenarios {
+  with_tool(() => {
+    expect run_command("out --size 1x1 --shape ring --start 0,0")
+      == refused(["the starting point 0,0 is on a wall or outside the shape"])
+    expect run_command("out --size 1x1 --shape ring --start 5,5 --auto-start")
+      == refused(["the starting point 5,5 is off the canvas"])
+  })
+}
+
 test "a report of walled-off areas names the default start, if it was used" with scenarios {
   with_tool(() => {
     expect run_command("out --wall 100,0:100,511") == refused([
