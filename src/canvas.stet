@@ -21,7 +21,7 @@ pub Wall is FromText {
   }
 }
 
-pub type Canvas { pub readonly open: Grid<Bool> }
+pub type Canvas { pub readonly open: Grid<Bool>, pub readonly has_stencil: Bool = false }
   claim every at: Point {
     if @open.get(at) { @open.size.contains(at) }
   }
@@ -57,6 +57,7 @@ pub fn Canvas.add_stencil(edit self, cutout: Stencil) {
     @is_open(at) == ((old self).is_open(at) and cutout.leaves_open(@open.size, at))
   }
 
+  @has_stencil = true
   size = @open.size
   for y in 0..size.height {
     for x in 0..size.width {
@@ -109,6 +110,14 @@ fn is_near_segment(offset: (F64, F64), run: (F64, F64), radius: F64) -> Bool {
 
 pub fn Canvas.is_open(self, at: Point) -> Bool { @open.get(at) }
 pub fn Canvas.open_count(self) -> Size { @open.cells.count(is_open => is_open) }
+
+pub fn Canvas.is_all_closed(self) -> Bool {
+  claim if result {
+    every at: Point { not @is_open(at) }
+  }
+
+  not @open.cells.has(true)
+}
 
 pub fn Canvas.does_paper_show(self) -> Bool {
   claim result == (@open_count() < @open.size.width * @open.size.height)

@@ -122,12 +122,6 @@ fn run(options: Options) {
   claim never uses picture_folder.save except [save_pictures]
 
   canvas = lay_out(options, load_stencil(options))
-
-  // This comes before the plan, which would blame a starting point.
-  if options.stencil is some(file) and canvas.open_count() == 0 {
-    fail BadStencil { file_name: file.text(), problem: :nothing_open }
-  }
-
   chosen = options.starts.map(start => start.at)
   added: List<Point> = if options.auto_start { added_starts(canvas, chosen) } else { [] }
   plan = Plan(canvas, chosen + added)
@@ -230,7 +224,7 @@ fn main() -> u8 {
   run(options) catch failure {
     return match failure {
       BadStencil(refused) => refuse(report.bad_stencil(refused))
-      Refusal(reason) => refuse(report.refusal(reason))
+      Refusal(reason) => refuse(report.refusal(reason, options.stencil?.text()))
       TooFewColors(problem) => refuse([report.shortage(problem)])
       io.Error(e) => io.report(3, "bloom: {e}")
     }

@@ -68,6 +68,10 @@ pub fn Plan.new(take canvas: Canvas, chosen: [Point]) -> Plan {
   claim never panics
   claim terminates
 
+  // A stencil that closes everything is a likelier mistake than a starting point, so it comes
+  // first.
+  if canvas.has_stencil and canvas.is_all_closed() { fail Refusal.nothing_open }
+
   starts = starting_points(canvas, chosen)
   if starts.is_empty() { fail Refusal.nothing_open }
   check_starts(canvas, starts)

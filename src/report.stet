@@ -55,15 +55,23 @@ pub fn worst(placements: [Placement]) -> List<Text> {
   lines
 }
 
-// Returns a line for each thing that's wrong.
-pub fn refusal(reason: Refusal) -> List<Text> {
+// Returns lines that say what's wrong, followed by any advice.
+pub fn refusal(reason: Refusal, stencil_name: Str?) -> List<Text> {
   match reason {
-    :nothing_open => ["the shape and walls leave no pixel open"]
+    :nothing_open => nothing_open(stencil_name)
     :start_off_canvas(at) => ["the starting point {at} is off the canvas"]
     :start_not_open(at) => ["the starting point {at} is on a wall or outside the shape"]
     :start_repeated(at) => ["the starting point {at} is given twice"]
     :walled_off(areas, default_start) => walled_off(areas, default_start)
   }
+}
+
+fn nothing_open(stencil_name: Str?) -> List<Text> {
+  name = stencil_name else return ["the shape and walls leave no pixel open"]
+  [
+    "{the_stencil(name)}, the shape and the walls leave no pixel open",
+    "a stencil is open where it's dark, or with --invert where it's light",
+  ]
 }
 
 fn walled_off(areas: [Area], default_start: Point?) -> List<Text> {
@@ -86,7 +94,7 @@ pub fn shortage(problem: TooFewColors) -> Text {
 }
 
 pub fn bad_stencil(refused: BadStencil) -> List<Text> {
-  subject = "the stencil \"{refused.file_name}\""
+  subject = the_stencil(refused.file_name)
   match refused.problem {
     :unreadable(reason) => {
       complaint = "{subject} can't be read: {reason}"
@@ -97,12 +105,10 @@ pub fn bad_stencil(refused: BadStencil) -> List<Text> {
     :in_the_way => [
       "{subject} would be replaced or removed by this run, so copy it or choose another folder",
     ]
-    :nothing_open => [
-      "{subject}, the shape and the walls leave no pixel open",
-      "a stencil is open where it's dark, or with --invert where it's light",
-    ]
   }
 }
+
+fn the_stencil(file_name: Str) -> Text { "the stencil \"{file_name}\"" }
 
 fn describe(flaw: Flaw) -> Text {
   match flaw {
