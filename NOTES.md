@@ -1,7 +1,7 @@
 # Notes
 
 ## Open questions about the spec
-None.
+- Should a denied stencil's exit code depend on how its path is written? If `out/stage-1-of-3.ppm` is a link to `../out/kept/s.pbm`, then `bloom out --stencil out/stage-1-of-3.ppm` blames the stencil and exits with 1, but `--stencil ./out/stage-1-of-3.ppm` blames the stage and exits with 3. Neither changes a file. With one answer for both, `is_denial_of` in src/stencil_file.stet wouldn't have to compare paths as text.
 
 ## Rules that must always hold
 1. No two open pixels of my print share a color, and every dealt color is there.

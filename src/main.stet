@@ -8,12 +8,13 @@ import ./compromises
 import ./deck { Dealing, Degrees, Order, TooFewColors }
 import ./grid { Dimensions, Length, Point }
 import ./growth { Placement }
-import ./netpbm { Flaw }
+import ./netpbm
 import ./picture_folder { save_pictures, would_lose }
 import ./plan { Plan, Refusal, added_starts }
 import ./report
 import ./start { Start }
-import ./stencil { BadStencil, Problem, Stencil }
+import ./stencil { Stencil }
+import ./stencil_file { BadStencil, Problem }
 
 const compromises_listed = 5
 const default_size = Dimensions { width: 512, height: 512 }
@@ -163,29 +164,13 @@ fn load_stencil(options: Options) -> Stencil? {
   }
 
   file = try options.stencil
-  dark = netpbm.read_dark_pixels(file.path()) catch failure {
-    problem: Problem = match failure {
-      Flaw(flaw) => :flawed(flaw)
-      io.Error(e) => :unreadable(e.reason)
-    }
-
+  {
+    dark = stencil_file.read(file.path())
+    stencil_file.check_out_of_the_way(file.path(), options.folder_path())
+    Stencil { dark, is_inverted: options.invert }
+  } catch Problem(problem) {
     fail BadStencil { file_name: file.text(), problem }
   }
-
-  is_in_the_way = would_lose(file.path(), options.folder_path()) catch e {
-    // A link may be out of reach, even though the file that it leads to could be read.
-    if e.reason == :denied and e.path == file.path().display() {
-      fail BadStencil { file_name: file.text(), problem: :unreadable(:denied) }
-    }
-
-    fail e
-  }
-
-  if is_in_the_way {
-    fail BadStencil { file_name: file.text(), problem: :in_the_way }
-  }
-
-  Stencil { dark, is_inverted: options.invert }
 }
 
 fn lay_out(options: Options, cutout: Stencil?) -> Canvas {

@@ -8,7 +8,7 @@ import ./growth { Placement }
 import ./netpbm { Flaw }
 import ./plan { Area, Refusal }
 import ./start { Start }
-import ./stencil { BadStencil }
+import ./stencil_file { BadStencil }
 
 pub fn dealt(deck: Deck) -> Text { caption(deck.colors.size, deck.side) }
 

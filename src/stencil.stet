@@ -1,12 +1,7 @@
 // The artist's own outline for a print, stretched to fit the canvas.
-import system { FsError }
 import ./grid { Dimensions, Grid, Length, Point, point }
-import ./netpbm { Flaw }
 
 pub data Stencil { dark: Grid<Bool>, is_inverted: Bool }
-
-pub data BadStencil { file_name: Text, problem: Problem }
-pub type Problem = unreadable(FsError) | flawed(Flaw) | in_the_way
 
 // `at` is a pixel of a canvas that has this `size`.
 pub fn Stencil.leaves_open(self, size: Dimensions, at: Point) -> Bool {
