@@ -1,10 +1,10 @@
 // Checks, before any work begins, that the bloom can fill its canvas.
 part proofs/plan
 
-import ./canvas { Canvas, steps }
-import ./grid { Grid, Point, point }
-import ./routes { can_reach, has_area, is_joined }
-import ./rules { are_neighbors }
+import ./areas { Area, are_walled_off, has_none_before, is_in_any, list_area, walled_off_areas }
+import ./canvas { Canvas }
+import ./grid { Point, point }
+import ./routes { can_reach, is_joined }
 
 // A canvas that a bloom can fill from its starting points.
 pub type Plan { pub readonly canvas: Canvas, pub readonly starts: List<Point> }
@@ -17,9 +17,6 @@ pub type Plan { pub readonly canvas: Canvas, pub readonly starts: List<Point> }
 spec fn are_usable(canvas: Canvas, starts: [Point]) -> Bool {
   starts.all_distinct(start => start) and every start in starts { canvas.is_open(start) }
 }
-
-// Open pixels that are joined to each other. `first` is the first of them in reading order.
-pub data Area { first: Point, pixels: Int }
 
 pub type Refusal =
   | nothing_open
@@ -146,7 +143,7 @@ pub fn added_starts(canvas: Canvas, chosen: [Point]) -> List<Point> {
       unlisted.get(at) == (canvas.is_open(at) and not is_in_any(canvas, areas[..done], at))
     }
 
-    middle = middle_of(flood(canvas, area.first, edit unlisted, is_listing: true).pixels)
+    middle = middle_of(list_area(canvas, area.first, edit unlisted))
     proof routes.joined_pixels_share_an_area(canvas, area.first, middle)
     added.push(middle)
   }
@@ -240,136 +237,4 @@ fn check_starts(canvas: Canvas, starts: [Point]) {
     if seen.has(start) { fail Refusal.start_repeated(start) }
     seen.add(start)
   }
-}
-
-// Whether `areas` has each area that `starts` can't reach, once and with its size, and no other.
-spec fn are_walled_off(canvas: Canvas, starts: [Point], areas: [Area]) -> Bool {
-  are_cut_off = every area in areas {
-    canvas.is_open(area.first)
-      and not can_reach(canvas, starts, area.first)
-      and has_area(canvas, area.first, area.pixels)
-  }
-
-  are_apart = every n, area in areas { not is_in_any(canvas, areas[..n], area.first) }
-  are_all = every at: Point {
-    if canvas.is_open(at) {
-      can_reach(canvas, starts, at) or is_in_any(canvas, areas, at)
-    }
-  }
-
-  are_cut_off and are_apart and are_all
-}
-
-spec fn is_in_any(canvas: Canvas, areas: [Area], at: Point) -> Bool {
-  any area in areas { is_joined(canvas, area.first, at) }
-}
-
-fn walled_off_areas(canvas: Canvas, starts: [Point]) -> List<Area> {
-  claim are_walled_off(canvas, starts, result)
-
-  var unreached = copy canvas.open
-  for start in starts { _ = flood(canvas, start, edit unreached) }
-
-  var areas = List<Area>()
-  for y in 0..canvas.open.size.height {
-    for x in 0..canvas.open.size.width {
-      invariant has_none_before(unreached, x, y)
-
-      invariant every at: Point {
-        unreached.get(at)
-          == (canvas.is_open(at)
-            and not can_reach(canvas, starts, at)
-            and not is_in_any(canvas, areas, at))
-      }
-
-      invariant every area in areas {
-        canvas.is_open(area.first)
-          and not can_reach(canvas, starts, area.first)
-          and has_area(canvas, area.first, area.pixels)
-      }
-
-      first = point(x, y)
-      pixels = flood(canvas, first, edit unreached).count
-      if pixels > 0 { areas.push(Area { first, pixels }) }
-    }
-  }
-
-  areas
-}
-
-data Flooded { count: Int, pixels: List<Point> }
-
-// Clears and counts every pixel of `unreached` that's joined to `from`. They're only listed on
-// request, since a large area's would take hundreds of megabytes.
-fn flood(
-  canvas: Canvas,
-  from: Point,
-  edit unreached: Grid<Bool>,
-  is_listing: Bool = false,
-) -> Flooded {
-  proved require marks_whole_areas(canvas, unreached)
-  claim marks_whole_areas(canvas, unreached)
-  claim every at: Point {
-    unreached.get(at) == ((old unreached).get(at) and not is_joined(canvas, from, at))
-  }
-
-  claim (result.count > 0) == (old unreached).get(from)
-  claim if result.count > 0 { has_area(canvas, from, result.count) }
-  claim if is_listing and result.count > 0 {
-    result.pixels.size > 0
-      and every at: Point { result.pixels.has(at) == is_joined(canvas, from, at) }
-  }
-
-  if not unreached.get(from) {
-    proof routes.routes_stay_inside(canvas, from, at => not unreached.get(at))
-    return Flooded { count: 0, pixels: [] }
-  }
-
-  var waiting = Deque<Point>(), count = 0, pixels = List<Point>()
-  unreached.set(from, false)
-  waiting.push_back(from)
-
-  // The first `count` of these are done, and the rest are waiting.
-  spec var found: List<Point> = [from]
-  proof routes.joined_to_itself(canvas, from)
-  while waiting.pop_front() is some(at) {
-    invariant 0 <= count <= found.size and waiting.items() == found[count..]
-    invariant has_flooded(canvas, from, found, old unreached, unreached)
-    invariant every n in 0..count { has_none_around(canvas, unreached, found[n]) }
-    invariant if is_listing { pixels == found[..count] }
-    decreases grid.max_pixels - count
-
-    proof pixels_are_limited(canvas, found)
-    count += 1
-    if is_listing { pixels.push(at) }
-    for done, step in steps {
-      invariant 1 <= count <= found.size and waiting.items() == found[count..]
-      invariant has_flooded(canvas, from, found, old unreached, unreached)
-      invariant every n in 0..count - 1 { has_none_around(canvas, unreached, found[n]) }
-      invariant found[count - 1] == at
-      invariant if is_listing { pixels == found[..count] }
-      invariant every n in 0..done {
-        if canvas.neighbor(at, steps[n]) is some(next) { not unreached.get(next) }
-      }
-
-      if canvas.neighbor(at, step) is some(next) and unreached.get(next) {
-        // A step leads to a neighbor, so the route to `at` goes on to `next`.
-        proof rules.steps_find_each_neighbor_once(canvas, at, next)
-        proof routes.joined_to_neighbor(canvas, from, at, next)
-        unreached.set(next, false)
-        waiting.push_back(next)
-        spec found += [next]
-      }
-    }
-
-    prove every next: Point {
-      if are_neighbors(canvas, at, next) { not unreached.get(next) }
-    } by {
-      rules.steps_find_each_neighbor_once(canvas, at, next)
-    }
-  }
-
-  proof routes.routes_stay_inside(canvas, from, at => found.has(at))
-  proof routes.area_is_counted(canvas, from, found)
-  Flooded { count, pixels }
 }

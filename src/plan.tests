@@ -11,7 +11,7 @@ fn walled(corners: [(Int, Int)]) -> Canvas {
   canvas
 }
 
-fn area(x: Int, y: Int, pixels: Int) -> Area { Area { first: point(x, y), pixels } }
+fn area(x: Int, y: Int, pixel_count: Int) -> Area { Area { first: point(x, y), pixel_count } }
 
 test "the bloom starts at the open pixel nearest the middle, unless it's told otherwise" {
   expect Plan(blank(), []).starts == [point(3, 2)]

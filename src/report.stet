@@ -1,4 +1,5 @@
 // What the command tells the artist.
+import ./areas { Area }
 import ./color { Color }
 import ./compromises
 import ./deck { Deck, Side, TooFewColors }
@@ -6,7 +7,7 @@ import ./file_names { map_name }
 import ./grid { Grid, Point }
 import ./growth { Placement }
 import ./netpbm { Flaw }
-import ./plan { Area, Refusal }
+import ./plan { Refusal }
 import ./start { Start }
 import ./stencil_file { BadStencil }
 
@@ -76,7 +77,7 @@ fn nothing_open(stencil_name: Str?) -> List<Text> {
 
 fn walled_off(areas: [Area], default_start: Point?) -> List<Text> {
   var lines = areas.map(area => {
-    pixels = area.pixels.with_noun("pixel", "pixels")
+    pixels = area.pixel_count.with_noun("pixel", "pixels")
     "a walled-off area of {pixels} has no starting point, such as --start {area.first}"
   })
 
