@@ -2,6 +2,7 @@
 import cli
 import io
 import ./artwork { Artwork }
+import ./automatic_starts { added_starts }
 import ./canvas { Canvas, Shape, Wall }
 import ./color { Color, rgb }
 import ./compromises
@@ -10,7 +11,7 @@ import ./grid { Dimensions, Length, Point }
 import ./growth { Placement }
 import ./netpbm
 import ./picture_folder { save_pictures, would_lose }
-import ./plan { Plan, Refusal, added_starts }
+import ./plan { Plan, Refusal }
 import ./report
 import ./start { Start }
 import ./stencil { Stencil }

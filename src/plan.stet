@@ -1,9 +1,8 @@
 // Checks, before any work begins, that the bloom can fill its canvas.
-part proofs/plan
-
-import ./areas { Area, are_walled_off, has_none_before, is_in_any, list_area, walled_off_areas }
+import ./areas { Area, are_walled_off, walled_off_areas }
+import ./automatic_starts { added_starts }
 import ./canvas { Canvas }
-import ./grid { Point, point }
+import ./grid { Point }
 import ./routes { can_reach, is_joined }
 
 // A canvas that a bloom can fill from its starting points.
@@ -87,69 +86,11 @@ fn starting_points(canvas: Canvas, chosen: [Point]) -> List<Point> {
   claim if not chosen.is_empty() { result == chosen }
   claim if chosen.is_empty() { result.size <= 1 and are_usable(canvas, result) }
 
-  if chosen.is_empty() and middlemost(canvas) is some(middle) { [middle] } else { copy chosen }
-}
-
-fn middlemost(canvas: Canvas) -> Point? {
-  claim if result is some(middle) {
-    canvas.is_open(middle)
+  if chosen.is_empty() and automatic_starts.default_start(canvas) is some(start) {
+    [start]
   } else {
-    every at: Point { not canvas.is_open(at) }
+    copy chosen
   }
-
-  size = canvas.open.size
-  var best: Point? = none, best_distance = Int.max_value()
-  for y in 0..size.height {
-    for x in 0..size.width {
-      invariant if best is some(middle) {
-        canvas.is_open(middle)
-      } else {
-        best_distance == Int.max_value() and has_none_before(canvas.open, x, y)
-      }
-
-      at = point(x, y)
-      (across, down) = (size.width / 2 - x, size.height / 2 - y)
-      distance = across * across + down * down
-      if canvas.is_open(at) and distance < best_distance { (best, best_distance) = (at, distance) }
-    }
-  }
-
-  best
-}
-
-// A starting point for each area that has none of `chosen`.
-pub fn added_starts(canvas: Canvas, chosen: [Point]) -> List<Point> {
-  claim every at: Point {
-    if canvas.is_open(at) {
-      can_reach(canvas, chosen, at) or can_reach(canvas, result, at)
-    }
-  }
-
-  // Each is the only start in its area.
-  claim every n, start in result {
-    canvas.is_open(start)
-      and not can_reach(canvas, chosen, start)
-      and not can_reach(canvas, result[..n], start)
-  }
-
-  claim every start in result { is_middle_of_its_area(canvas, start) }
-  claim never panics
-  claim terminates
-
-  areas = walled_off_areas(canvas, chosen)
-  var unlisted = copy canvas.open, added = List<Point>()
-  for done, area in areas {
-    invariant every at: Point {
-      unlisted.get(at) == (canvas.is_open(at) and not is_in_any(canvas, areas[..done], at))
-    }
-
-    middle = middle_of(list_area(canvas, area.first, edit unlisted))
-    proof routes.joined_pixels_share_an_area(canvas, area.first, middle)
-    added.push(middle)
-  }
-
-  proof any_pixel_starts_its_area(canvas, chosen, areas, added)
-  added
 }
 
 // With the added starts, a canvas is only refused for a fault in the chosen ones, or for being
@@ -168,62 +109,6 @@ pub proof fn added_starts_are_enough(canvas: Canvas, chosen: [Point]) {
   }
 }
 
-spec fn is_middle_of_its_area(canvas: Canvas, start: Point) -> Bool {
-  any pixels: List<Point> {
-    is_middle_of(start, pixels)
-      and every at: Point { pixels.has(at) == is_joined(canvas, start, at) }
-  }
-}
-
-spec fn is_middle_of(start: Point, pixels: [Point]) -> Bool {
-  opaque
-
-  any box: Bounds {
-    box.fit(pixels) and every other in pixels { box.prefer(start, other) }
-  }
-}
-
-spec data Bounds { left: Int, top: Int, right: Int, bottom: Int }
-
-spec fn Bounds.fit(self, pixels: [Point]) -> Bool {
-  (every at in pixels { @left <= at.x <= @right and @top <= at.y <= @bottom })
-    and (any at in pixels { at.x == @left })
-    and (any at in pixels { at.x == @right })
-    and (any at in pixels { at.y == @top })
-    and (any at in pixels { at.y == @bottom })
-}
-
-// Whether `one` is nearer to the middle pixel than `other` is, or as near and no later.
-spec fn Bounds.prefer(self, one: Point, other: Point) -> Bool {
-  (x, y) = (@left + (@right - @left + 1) / 2, @top + (@bottom - @top + 1) / 2)
-  ours = (one.x - x) * (one.x - x) + (one.y - y) * (one.y - y)
-  theirs = (other.x - x) * (other.x - x) + (other.y - y) * (other.y - y)
-  ours < theirs or (ours == theirs and (one.y < other.y or (one.y == other.y and one.x <= other.x)))
-}
-
-// The pixel that's nearest the middle of the smallest box around them all. Searching the box itself
-// would be slow for nested outlines, whose boxes overlap.
-fn middle_of(pixels: [Point]) -> Point {
-  require not pixels.is_empty()
-  proved require every at in pixels { 0 <= at.x < grid.max_pixels and 0 <= at.y < grid.max_pixels }
-  claim pixels.has(result)
-  claim is_middle_of(result, pixels)
-
-  var low = pixels[0], high = pixels[0]
-  for at in pixels {
-    low = Point { x: min(low.x, at.x), y: min(low.y, at.y) }
-    high = Point { x: max(high.x, at.x), y: max(high.y, at.y) }
-  }
-
-  spec box = Bounds { left: low.x, top: low.y, right: high.x, bottom: high.y }
-  prove box.fit(pixels)
-  (x, y) = ((Int(low.x) + high.x + 1) / 2, (Int(low.y) + high.y + 1) / 2)
-  middle =
-    pixels.min_by(at => ((at.x - x) * (at.x - x) + (at.y - y) * (at.y - y), at.y, at.x)) else never
-  prove every other in pixels { box.prefer(middle, other) }
-  middle
-}
-
 fn check_starts(canvas: Canvas, starts: [Point]) {
   claim if succeeds { are_usable(canvas, starts) }
   claim if fails reason { reason.is_true_of(canvas, starts) }
@@ -236,5 +121,17 @@ fn check_starts(canvas: Canvas, starts: [Point]) {
     if not canvas.is_open(start) { fail Refusal.start_not_open(start) }
     if seen.has(start) { fail Refusal.start_repeated(start) }
     seen.add(start)
+  }
+}
+
+proof fn first_pixels_complete_the_starts(canvas: Canvas, starts: [Point], areas: [Area]) {
+  require starts.size > 0, are_usable(canvas, starts), are_walled_off(canvas, starts, areas)
+  claim can_fill(canvas, starts + areas.map(area => area.first))
+  claim can_fill(canvas, areas.map(area => area.first) + starts)
+
+  prove every at: Point {
+    if canvas.is_open(at) { is_joined(canvas, at, at) }
+  } by {
+    routes.joined_to_itself(canvas, at)
   }
 }
