@@ -54,110 +54,123 @@ pub fn deal(count: Size, reserved: Color?, dealing: Dealing) -> Deck {
   Deck { side, colors }
 }
 
-// Rearranges the deck so that each turn that has a wish deals the nearest color that no earlier
-// wish took. The other colors keep their order.
-pub fn Deck.granting(take self, wishes: [Color?]) -> Deck {
-  proved require wishes.size <= @colors.size
+// Rearranges the deck so that each start that names a color gets the nearest one that no earlier
+// start took. The other colors keep their order.
+//
+// A turn is a position in the deck. The starts are painted first, in order, so start n is dealt the
+// color at turn n. `named_colors` has an entry for each of the artist's starts.
+pub fn Deck.with_start_colors(take self, named_colors: [Color?]) -> Deck {
+  proved require named_colors.size <= @colors.size
   claim result.side == @side and result.colors.size == @colors.size
   claim every color: Color { result.colors.has(color) == @colors.has(color) }
 
-  // A wish prefers its color to those of later wishes, and of all the turns that have none.
-  claim every turn, wish in wishes {
+  // A start prefers its color to those of later turns, and of all the turns with no named color.
+  claim every turn, named_color in named_colors {
     every other_turn, other in result.colors {
-      if wish is some(wanted) and (other_turn > turn or is_free(wishes, other_turn)) {
-        is_preferred(result.colors[turn], other, wanted, @colors)
+      if named_color is some(named)
+          and (other_turn > turn or is_unnamed(named_colors, other_turn)) {
+        is_preferred(result.colors[turn], other, named, @colors)
       }
     }
   }
 
-  claim keeps_order(result.colors, wishes, @colors)
-  claim if wishes.all(wish => wish is none) { result.colors == @colors }
+  claim keeps_order(result.colors, named_colors, @colors)
+  claim if named_colors.all(named_color => named_color is none) { result.colors == @colors }
   claim never panics
   claim terminates
 
   var colors = @colors
-  granted = pull_nearest(edit colors, wishes)
-  put_at_turns(edit colors, granted)
+  start_colors = remove_start_colors(edit colors, named_colors)
+  insert_start_colors(edit colors, start_colors)
   Deck { side: @side, colors }
 }
 
-spec fn is_free(wishes: [Color?], turn: Int) -> Bool {
-  not 0 <= turn < wishes.size or wishes[turn] is none
+spec fn is_unnamed(named_colors: [Color?], turn: Int) -> Bool {
+  not 0 <= turn < named_colors.size or named_colors[turn] is none
 }
 
 spec fn turn_of(color: Color, dealt: [Color]) -> Int { dealt.find(color) else dealt.size }
 
-// Whether `one` is nearer to `wanted` than `other` is, or as near and earlier in `dealt`.
-spec fn is_preferred(one: Color, other: Color, wanted: Color, dealt: [Color]) -> Bool {
-  (ours, theirs) = (squared_distance(one, wanted), squared_distance(other, wanted))
+// Whether `one` is nearer to `named` than `other` is, or as near and earlier in `dealt`.
+spec fn is_preferred(one: Color, other: Color, named: Color, dealt: [Color]) -> Bool {
+  (ours, theirs) = (squared_distance(one, named), squared_distance(other, named))
   ours < theirs or (ours == theirs and turn_of(one, dealt) < turn_of(other, dealt))
 }
 
-// Whether the turns that have no wish get their `colors` in the order of `dealt`.
-spec fn keeps_order(colors: [Color], wishes: [Color?], dealt: [Color]) -> Bool {
+// Whether the turns that have no named color get their `colors` in the order of `dealt`.
+spec fn keeps_order(colors: [Color], named_colors: [Color?], dealt: [Color]) -> Bool {
   every turn, color in colors {
     every earlier in 0..turn {
-      if is_free(wishes, earlier) and is_free(wishes, turn) {
+      if is_unnamed(named_colors, earlier) and is_unnamed(named_colors, turn) {
         turn_of(colors[earlier], dealt) < turn_of(color, dealt)
       }
     }
   }
 }
 
-// Removes and returns a color for each wish.
-fn pull_nearest(edit colors: List<Color>, wishes: [Color?]) -> List<Color?> {
-  proved require wishes.size <= colors.size and colors.all_distinct(color => color)
-  claim are_pulled(old colors, wishes, result, colors)
+// Removes and returns the color that each start gets, or none for one that names no color.
+fn remove_start_colors(edit colors: List<Color>, named_colors: [Color?]) -> List<Color?> {
+  proved require named_colors.size <= colors.size and colors.all_distinct(color => color)
+  claim are_removed(old colors, named_colors, result, colors)
 
-  var granted = List<Color?>()
-  for turn, wish in wishes {
-    invariant are_pulled(old colors, wishes[..turn], granted, colors)
+  var start_colors = List<Color?>()
+  for turn, named_color in named_colors {
+    invariant are_removed(old colors, named_colors[..turn], start_colors, colors)
 
-    if wish is some(wanted) {
-      nearest = colors.find_min_by(color => color.mismatch(wanted)) else never
-      granted.push(colors.remove(nearest))
+    if named_color is some(named) {
+      nearest = colors.find_min_by(color => color.mismatch(named)) else never
+      start_colors.push(colors.remove(nearest))
     } else {
-      granted.push(none)
+      start_colors.push(none)
     }
   }
 
-  granted
+  start_colors
 }
 
-spec fn are_pulled(dealt: [Color], wishes: [Color?], granted: [Color?], left: [Color]) -> Bool {
-  granted.size == wishes.size
-    and left.size + granted.count(color => color is not none) == dealt.size
-    and (every turn, wish in wishes { (wish is none) == (granted[turn] is none) })
-    and (every color: Color { dealt.has(color) == (left.has(color) or granted.has(color)) })
+spec fn are_removed(
+  dealt: [Color],
+  named_colors: [Color?],
+  start_colors: [Color?],
+  left: [Color],
+) -> Bool {
+  start_colors.size == named_colors.size
+    and left.size + start_colors.count(color => color is not none) == dealt.size
+    and (every turn, named_color in named_colors {
+      (named_color is none) == (start_colors[turn] is none)
+    })
+    and (every color: Color {
+      dealt.has(color) == (left.has(color) or start_colors.has(color))
+    })
     and keeps_order(left, [], dealt)
-    and every turn, wish in wishes {
-      if wish is some(wanted) and granted[turn] is some(color) {
-        (every other in left { is_preferred(color, other, wanted, dealt) })
-          and every later in turn + 1..granted.size {
-            if granted[later] is some(other) { is_preferred(color, other, wanted, dealt) }
+    and every turn, named_color in named_colors {
+      if named_color is some(named) and start_colors[turn] is some(color) {
+        (every other in left { is_preferred(color, other, named, dealt) })
+          and every later in turn + 1..start_colors.size {
+            if start_colors[later] is some(other) { is_preferred(color, other, named, dealt) }
           }
       }
     }
 }
 
-fn put_at_turns(edit colors: List<Color>, granted: [Color?]) {
-  proved require granted.size <= colors.size + granted.count(color => color is not none)
+fn insert_start_colors(edit colors: List<Color>, start_colors: [Color?]) {
+  proved require start_colors.size <= colors.size + start_colors.count(color => color is not none)
   proved require colors.all_distinct(color => color)
-  claim are_merged(colors, granted, old colors)
+  claim are_inserted(colors, start_colors, old colors)
 
-  for turn, given in granted {
-    invariant are_merged(colors, granted[..turn], old colors)
+  for turn, start_color in start_colors {
+    invariant are_inserted(colors, start_colors[..turn], old colors)
 
-    if given is some(color) { colors.insert(turn, color) }
+    if start_color is some(color) { colors.insert(turn, color) }
   }
 }
 
-spec fn are_merged(colors: [Color], granted: [Color?], left: [Color]) -> Bool {
-  colors.size == left.size + granted.count(color => color is not none)
-    and keeps_order(colors, granted, left)
+spec fn are_inserted(colors: [Color], start_colors: [Color?], left: [Color]) -> Bool {
+  colors.size == left.size + start_colors.count(color => color is not none)
+    and keeps_order(colors, start_colors, left)
     and (every color in left { colors.has(color) })
     and every turn, color in colors {
-      if is_free(granted, turn) { left.has(color) } else { granted[turn] == color }
+      if is_unnamed(start_colors, turn) { left.has(color) } else { start_colors[turn] == color }
     }
 }
 

@@ -76,14 +76,14 @@ test "a seed picks and shuffles the colors as it always has" {
     == "#00ff7f #7f7f7f #ffffff #ff7f00 #00ff00 #7f00ff #007fff #ff0000 #7fff7f #ff7fff"
 }
 
-// Grants wishes for shades of red from a deck of them.
-fn reds_after(dealt: [u8], wishes: [u8?]) -> List<u8> {
+// Rearranges a deck of shades of red, for starts that name such shades.
+fn reds_after(dealt: [u8], named_colors: [u8?]) -> List<u8> {
   deck = Deck { side: 256, colors: dealt.map(red => rgb(red, 0, 0)) }
-  granted = deck.granting(wishes.map(wish => wish.map(red => rgb(red, 0, 0))))
-  granted.colors.map(color => color.red)
+  rearranged = deck.with_start_colors(named_colors.map(named => named.map(red => rgb(red, 0, 0))))
+  rearranged.colors.map(color => color.red)
 }
 
-test "a wish gets the nearest color, and the others keep their order" {
+test "a start gets the color that's nearest the one it names, and the others keep their order" {
   expect reds_after([40, 10, 30, 20], [28]) == [30, 40, 10, 20]
   expect reds_after([40, 10, 30, 20], [20, none, 0]) == [20, 40, 10, 30]
   expect reds_after([40, 10, 30, 20], [none, none]) == [40, 10, 30, 20]
@@ -95,50 +95,50 @@ test "a tie goes to the color that would have been dealt earlier" {
   expect reds_after([90, 30, 10], [20]) == [30, 90, 10]
 }
 
-test "a turn with no wish can't take the color that a later one wishes for" {
+test "a start that names no color can't take the one that a later start names" {
   expect reds_after([40, 10, 30], [none, 40]) == [10, 40, 30]
 }
 
-test "wishes for one color choose in turn, so none is dealt twice" {
+test "starts that name one color choose in order, so none is dealt twice" {
   expect reds_after([40, 10, 30, 20], [10, 10, 10, 10]) == [10, 20, 30, 40]
   expect reds_after([40, 10, 30, 20], [10, 10, 20]) == [10, 20, 30, 40]
 }
 
-// The model sorts the whole deck for each wish, and the sort is stable.
-fn model_grant(dealt: [Color], wishes: [Color?]) -> List<Color> {
-  var granted = Map<Int, Color>(), taken = Set<Color>()
-  for turn, wish in wishes {
-    wanted = wish else continue
+// The model sorts the whole deck for each named color, and the sort is stable.
+fn model_with_start_colors(dealt: [Color], named_colors: [Color?]) -> List<Color> {
+  var start_colors = Map<Int, Color>(), taken = Set<Color>()
+  for turn, named_color in named_colors {
+    named = named_color else continue
     by_distance = dealt.filter(color => not taken.has(color)).sorted_by(color => {
-      (Int(color.red) - wanted.red).pow(2)
-        + (Int(color.green) - wanted.green).pow(2)
-        + (Int(color.blue) - wanted.blue).pow(2)
+      (Int(color.red) - named.red).pow(2)
+        + (Int(color.green) - named.green).pow(2)
+        + (Int(color.blue) - named.blue).pow(2)
     })
 
-    granted[turn] = by_distance[0]
+    start_colors[turn] = by_distance[0]
     taken.add(by_distance[0])
   }
 
   var others = dealt.filter(color => not taken.has(color))
-  List.filled_by(dealt.size, turn => granted.get(turn) else others.remove(0))
+  List.filled_by(dealt.size, turn => start_colors.get(turn) else others.remove(0))
 }
 
-fn check_against_model(count: Size, dealing: Dealing, wishes: [Color?]) {
+fn check_against_model(count: Size, dealing: Dealing, named_colors: [Color?]) {
   deck = deal(count, none, dealing)
-  expected = model_grant(deck.colors, wishes)
-  expect deck.granting(wishes).colors == expected
+  expected = model_with_start_colors(deck.colors, named_colors)
+  expect deck.with_start_colors(named_colors).colors == expected
 }
 
-test "any wishes are granted as the model says" (
-  wishes: List<Color?>,
+test "starts get the colors that the model says, whatever they name" (
+  named_colors: List<Color?>,
   spare: u8,
   dealing: Dealing,
 ) {
-  check_against_model(wishes.size + spare, dealing, wishes)
+  check_against_model(named_colors.size + spare, dealing, named_colors)
 }
 
 // A whole cube has many ties.
-test "one wish at every turn empties the deck as the model says" {
-  wish: Color? = each(black, rgb(102, 153, 102), rgb(128, 127, 16))
-  check_against_model(216, Dealing { order: each(Order.all) }, List.filled(216, wish))
+test "starts that all name one color empty the deck as the model says" {
+  named_color: Color? = each(black, rgb(102, 153, 102), rgb(128, 127, 16))
+  check_against_model(216, Dealing { order: each(Order.all) }, List.filled(216, named_color))
 }

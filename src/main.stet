@@ -70,11 +70,11 @@ fn run(options: Options) {
 
   // The plan has the artist's starting points, and the deck is dealt for it as she chose.
   claim before Plan.new(canvas, starts) {
-    her_own = options.starts.map(start => start.at)
+    chosen = options.starts.map(start => start.at)
     if options.auto_start {
-      starts == her_own + added_starts(canvas, her_own)
+      starts == chosen + added_starts(canvas, chosen)
     } else {
-      starts == her_own
+      starts == chosen
     }
   }
 
@@ -87,16 +87,16 @@ fn run(options: Options) {
       and dealing.seed == options.seed
   }
 
-  // Each of her starts wishes for the color that she named for it.
-  claim before deck.Deck.granting(dealt, wishes) {
+  // The deck is rearranged for the colors that she named for her starts.
+  claim before deck.Deck.with_start_colors(dealt, named_colors) {
     last deck.deal returned cards
       and identical(dealt, cards)
-      and wishes == options.starts.map(start => start.color())
+      and named_colors == options.starts.map(start => start.named_color())
   }
 
   claim before artwork.make(plan, dealt, paper) {
     last Plan.new returned planned
-      and last deck.Deck.granting returned cards
+      and last deck.Deck.with_start_colors returned cards
       and identical(plan, planned)
       and identical(dealt, cards)
       and paper == options.paper
@@ -130,9 +130,9 @@ fn run(options: Options) {
 
   reserved: Color? = if plan.canvas.does_paper_show() { options.paper } else { none }
   dealing = Dealing { order: options.order, first_hue: options.first_hue, seed: options.seed }
-  wishes = options.starts.map(start => start.color())
+  named_colors = options.starts.map(start => start.named_color())
   proof growth.starts_fit(plan)
-  dealt = deck.deal(plan.canvas.open_count(), reserved, dealing).granting(wishes)
+  dealt = deck.deal(plan.canvas.open_count(), reserved, dealing).with_start_colors(named_colors)
 
   // A large bloom takes a while, so a bad folder should be found first.
   folder = options.folder_path()

@@ -34,13 +34,13 @@ pub fn added(starts: [Point]) -> Text {
 }
 
 pub fn started(starts: [Start], print: Grid<Color>) -> List<Text> {
-  claim result.size == starts.count(start => start.color() is not none)
-  claim every n, start in starts.filter(given => given.color() is not none) {
+  claim result.size == starts.count(start => start.named_color() is not none)
+  claim every n, start in starts.filter(given => given.named_color() is not none) {
     result[n] == "Started {start.at} with {print.get(start.at)}"
   }
 
   starts
-    .filter(start => start.color() is not none)
+    .filter(start => start.named_color() is not none)
     .map(start => "Started {start.at} with {print.get(start.at)}")
 }
 
