@@ -1,23 +1,19 @@
-fn blank(width: Length, height: Length, shape: Shape = :rectangle) -> Canvas {
+import ./sketches { sketch }
+
+pub fn blank(width: Length, height: Length, shape: Shape = :rectangle) -> Canvas {
   Canvas(Dimensions { width, height }, shape)
 }
 
-fn walled(corners: [(Int, Int)], width: Length) -> Canvas {
-  var canvas = blank(6, 4)
+pub fn walled(take bare: Canvas, corners: [(Int, Int)], width: Length = 1) -> Canvas {
+  var canvas = bare
   canvas.add_wall(Wall { corners: corners.map(((x, y)) => point(x, y)) }, width)
   canvas
 }
 
-// The rows, with . for an open pixel and # for a closed one.
-fn Canvas.sketch(self) -> Text {
-  marks = @open.cells.map(is_open => if is_open { "." } else { "#" })
-  marks.chunks(@open.size.width).map(row => row.join("")).join(" ")
-}
-
-expect blank(3, 2).sketch() == "... ..."
-expect blank(7, 5, :oval).sketch() == "#.....# ....... ....... ....... #.....#"
-expect blank(7, 5, :ring).sketch() == "#.....# ....... ..###.. ....... #.....#"
-expect blank(5, 5, :diamond).sketch() == "##.## #...# ..... #...# ##.##"
+expect sketch(blank(3, 2).open) == "### ###"
+expect sketch(blank(7, 5, :oval).open) == ".#####. ####### ####### ####### .#####."
+expect sketch(blank(7, 5, :ring).open) == ".#####. ####### ##...## ####### .#####."
+expect sketch(blank(5, 5, :diamond).open) == "..#.. .###. ##### .###. ..#.."
 expect blank(5, 5, :diamond).open_count() == 13
 
 // The shapes in exact arithmetic, with lengths scaled so that the sides are `reach` from the
@@ -62,68 +58,67 @@ test "rounding closes some pixels whose centers are exactly on the rim of a ring
     == "9,8 15,8 8,9 16,9 8,15 16,15 9,16 15,16"
 }
 
+fn small_sketch(corners: [(Int, Int)], wall_width: Length) -> Text {
+  sketch(walled(blank(6, 4), corners, wall_width).open)
+}
+
 test "a wall is as thick as it's asked to be" {
-  expect walled([(2, 0), (2, 3)], 1).sketch() == "..#... ..#... ..#... ..#..."
-  expect walled([(2, 0), (2, 4)], 2).sketch() == ".##... .##... .##... .##..."
-  expect walled([(2, 0), (2, 3)], 3).sketch() == ".###.. .###.. .###.. .###.."
+  expect small_sketch([(2, 0), (2, 3)], 1) == "##.### ##.### ##.### ##.###"
+  expect small_sketch([(2, 0), (2, 4)], 2) == "#..### #..### #..### #..###"
+  expect small_sketch([(2, 0), (2, 3)], 3) == "#...## #...## #...## #...##"
 }
 
 test "a wall turns corners, ends where it's told, and may run off the canvas" {
-  expect walled([(1, 1), (4, 1), (4, 2)], 1).sketch() == "...... .####. ....#. ......"
-  expect walled([(3, 2), (3, 2)], 1).sketch() == "...... ...... ...#.. ......"
-  expect walled([(-9, -9), (9, 9)], 1).sketch() == "#..... .#.... ..#... ...#.."
-  expect walled([(-2_147_483_648, 1), (2_147_483_647, 1)], 1).sketch()
-    == "...... ###### ...... ......"
-  expect walled([(20, 20), (30, 30)], 1).open_count() == 24
+  expect small_sketch([(1, 1), (4, 1), (4, 2)], 1) == "###### #....# ####.# ######"
+  expect small_sketch([(3, 2), (3, 2)], 1) == "###### ###### ###.## ######"
+  expect small_sketch([(-9, -9), (9, 9)], 1) == ".##### #.#### ##.### ###.##"
+  expect small_sketch([(-2_147_483_648, 1), (2_147_483_647, 1)], 1) == "###### ...... ###### ######"
+  expect walled(blank(6, 4), [(20, 20), (30, 30)]).open_count() == 24
 }
 
-fn one_wall(from: Point, to: Point, width: Length) -> Canvas {
-  var canvas = blank(11, 7)
-  canvas.add_wall(Wall { corners: [from, to] }, width)
-  canvas
+fn large_sketch(corners: [(Int, Int)], wall_width: Length) -> Text {
+  sketch(walled(blank(11, 7), corners, wall_width).open, "\n")
 }
-
-fn Canvas.drawing(self) -> Text { @sketch().replace(" ", "\n") }
 
 test "a thick wall has round ends, level or slanted" {
-  expect one_wall(point(3, 3), point(7, 3), 5).drawing() == """
-    ...........
-    ..#######..
-    .#########.
-    .#########.
-    .#########.
-    ..#######..
-    ...........
+  expect large_sketch([(3, 3), (7, 3)], 5) == """
+    ###########
+    ##.......##
+    #.........#
+    #.........#
+    #.........#
+    ##.......##
+    ###########
     """
-  expect one_wall(point(2, 2), point(8, 4), 3).drawing() == """
-    ...........
-    .###.......
-    .######....
-    .#########.
-    ....######.
-    .......###.
-    ...........
+  expect large_sketch([(2, 2), (8, 4)], 3) == """
+    ###########
+    #...#######
+    #......####
+    #.........#
+    ####......#
+    #######...#
+    ###########
     """
 }
 
 test "a wall of even width lies half a pixel up and to the left" {
-  expect one_wall(point(3, 3), point(8, 3), 4).drawing() == """
-    ...........
-    ..#######..
-    .#########.
-    .#########.
-    ..#######..
-    ...........
-    ...........
+  expect large_sketch([(3, 3), (8, 3)], 4) == """
+    ###########
+    ##.......##
+    #.........#
+    #.........#
+    ##.......##
+    ###########
+    ###########
     """
-  expect one_wall(point(2, 5), point(9, 2), 2).drawing() == """
-    ...........
-    ........##.
-    .....#####.
-    ...#####...
-    .#####.....
-    .##........
-    ...........
+  expect large_sketch([(2, 5), (9, 2)], 2) == """
+    ###########
+    ########..#
+    #####.....#
+    ###.....###
+    #.....#####
+    #..########
+    ###########
     """
 }
 
@@ -176,8 +171,8 @@ test "a slanted wall stays in place when its ends are very far away" {
   (x, y) = each((1, 1), (2, -1), (1, 3), (5, 2))
   width = each(1..=4)
   far = 400_000_000
-  expect one_wall(point(5 - far * x, 3 - far * y), point(5 + far * x, 3 + far * y), width).sketch()
-    == one_wall(point(5 - 20 * x, 3 - 20 * y), point(5 + 20 * x, 3 + 20 * y), width).sketch()
+  expect large_sketch([(5 - far * x, 3 - far * y), (5 + far * x, 3 + far * y)], width)
+    == large_sketch([(5 - 20 * x, 3 - 20 * y), (5 + 20 * x, 3 + 20 * y)], width)
 }
 
 fn Canvas.neighbors(self, x: Int, y: Int) -> List<(i32, i32)> {
@@ -187,5 +182,5 @@ fn Canvas.neighbors(self, x: Int, y: Int) -> List<(i32, i32)> {
 test "neighbors touch at a side or a corner, but not through a wall" {
   expect blank(3, 3).neighbors(1, 1).size == 8
   expect blank(3, 3).neighbors(0, 0) == [(1, 0), (0, 1), (1, 1)]
-  expect walled([(0, 0), (3, 3)], 1).neighbors(1, 0) == [(2, 0), (2, 1)]
+  expect walled(blank(6, 4), [(0, 0), (3, 3)]).neighbors(1, 0) == [(2, 0), (2, 1)]
 }

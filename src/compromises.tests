@@ -1,4 +1,5 @@
 import ./grid { Length }
+import ./sketches { sketch_with }
 
 const white = rgb(255, 255, 255)
 const cyan = rgb(0, 220, 255)
@@ -53,15 +54,15 @@ fn ringed_map(width: Length, height: Length, poor: [Point]) -> Grid<Color> {
   map(size, placements, worst(placements, 5))
 }
 
-// The rows, with * for a white pixel, o for a ring's and . for one that doesn't glow.
-fn drawing(picture: Grid<Color>) -> Text {
-  marks = Map.of_pairs([(white, "*"), (cyan, "o"), (faint_black, ".")])
-  rows = picture.cells.chunks(picture.size.width)
-  rows.map(colors => colors.map(color => marks.get(color) else "?").join("")).join("\n")
+// A * is a white pixel, an o is a ring's, and a dot is one that doesn't glow.
+fn mark(color: Color) -> Char {
+  marks: Map<Color, Char> = Map.of_pairs([(white, '*'), (cyan, 'o'), (faint_black, '.')])
+  marks.get(color) else '?'
 }
 
 test "rings go round their pixels, cross each other, and are cut off at every side" {
-  expect drawing(ringed_map(15, 8, [point(0, 0), point(6, 3), point(8, 4), point(14, 7)])) == """
+  picture = ringed_map(15, 8, [point(0, 0), point(6, 3), point(8, 4), point(14, 7)])
+  expect sketch_with(picture, "\n", mark) == """
     *.o............
     ..o.ooooo......
     ooo.o.ooooo....

@@ -1,4 +1,5 @@
 import system { FakeDisk }
+import ./sketches { sketch }
 
 with Fs, Disk, FileInfo, FileControl = FakeDisk.new()
 
@@ -7,12 +8,7 @@ fn decode(file: [u8]) -> Grid<Bool> {
   read_dark_pixels("picture") catch io.Error(e) { panic("{e}") }
 }
 
-// The rows, with # for a dark pixel and . for a light one.
-fn sketch(file: [u8]) -> Text {
-  dark = decode(file)
-  marks = dark.cells.map(is_marked => if is_marked { "#" } else { "." })
-  marks.chunks(dark.size.width).map(row => row.join("")).join(" ")
-}
+fn sketch_of(file: [u8]) -> Text { sketch(decode(file)) }
 
 fn binary(header: Str, body: [u8]) -> List<u8> { concat([header, body]) }
 
@@ -30,7 +26,7 @@ fn samples() -> List<List<u8>> {
 }
 
 test "every format is read, whatever follows its last pixel" {
-  expect sketch(concat([each(samples()), each("", "\n", "junk", " 99999 #", "\nP1 1 1 1")]))
+  expect sketch_of(concat([each(samples()), each("", "\n", "junk", " 99999 #", "\nP1 1 1 1")]))
     == "#. .#"
 }
 
@@ -41,23 +37,23 @@ test "a picture that stops anywhere before its last pixel is cut short" {
 
 test "a comment or any white space may come between numbers" {
   gap = each(" ", "\t", "\r\n", "\u{b}\u{c}", "# 7 7\n", "#\r", " # one\n# two\n\n")
-  expect sketch(["P2", "2", "1", "0009", "4", "05"].join(gap)) == "#."
-  expect sketch(["P1", "2", "1", "1", "0"].join(gap)) == "#."
+  expect sketch_of(["P2", "2", "1", "0009", "4", "05"].join(gap)) == "#."
+  expect sketch_of(["P1", "2", "1", "1", "0"].join(gap)) == "#."
 }
 
 test "a binary pixel may look like a space or a comment" {
-  expect sketch("P5 4 1 255{each("\n", " ", "\r", "# last\n")}\n# \n") == "####"
-  expect sketch("P4 8 2\n#\n") == "..#...## ....#.#."
+  expect sketch_of("P5 4 1 255{each("\n", " ", "\r", "# last\n")}\n# \n") == "####"
+  expect sketch_of("P4 8 2\n#\n") == "..#...## ....#.#."
 }
 
 test "exactly half the maximum is light, and nothing is rounded" {
-  expect sketch("P2 3 1 1000  499 500 501") == "#.."
-  expect sketch("P2 2 1 65535  32767 32768") == "#."
-  expect sketch("P2 2 1 1  0 1") == "#."
-  expect sketch("P3 3 1 1000  500 500 499  500 500 500  1000 0 1000") == "#.#"
+  expect sketch_of("P2 3 1 1000  499 500 501") == "#.."
+  expect sketch_of("P2 2 1 65535  32767 32768") == "#."
+  expect sketch_of("P2 2 1 1  0 1") == "#."
+  expect sketch_of("P3 3 1 1000  500 500 499  500 500 500  1000 0 1000") == "#.#"
 
   // These weigh 499.999, 500 and 500.001.
-  expect sketch("P3 3 1 1000  900 251 733  900 298 491  900 231 836") == "#.."
+  expect sketch_of("P3 3 1 1000  900 251 733  900 298 491  900 231 836") == "#.."
 }
 
 test "each flaw is named" {

@@ -1,38 +1,29 @@
-import ./canvas { Shape, Wall }
-import ./grid { Dimensions, point }
-
-fn blank(shape: Shape = :rectangle) -> Canvas { Canvas(Dimensions { width: 7, height: 5 }, shape) }
-
-fn walled(corners: [(Int, Int)]) -> Canvas {
-  var canvas = blank()
-  canvas.add_wall(Wall { corners: corners.map(((x, y)) => point(x, y)) }, 1)
-  canvas
-}
+import ./canvas { blank, walled }
+import ./grid { point }
 
 fn area(x: Int, y: Int, pixel_count: Int) -> Area { Area { first: point(x, y), pixel_count } }
 
 test "the bloom starts at the open pixel nearest the middle, unless it's told otherwise" {
-  expect Plan(blank(), []).starts == [point(3, 2)]
-  expect Plan(blank(:ring), []).starts == [point(3, 1)]
-  expect Plan(blank(), [point(6, 4), point(0, 0)]).starts == [point(6, 4), point(0, 0)]
+  expect Plan(blank(7, 5), []).starts == [point(3, 2)]
+  expect Plan(blank(7, 5, :ring), []).starts == [point(3, 1)]
+  expect Plan(blank(7, 5), [point(6, 4), point(0, 0)]).starts == [point(6, 4), point(0, 0)]
 }
 
 test "a starting point has to be an open pixel of its own" {
-  expect Plan(blank(), [point(7, 0)]) fails Refusal.start_off_canvas(point(7, 0))
-  expect Plan(blank(:oval), [point(0, 0)]) fails Refusal.start_not_open(point(0, 0))
-  expect Plan(blank(), [point(1, 1), point(2, 2), point(1, 1)]) fails Refusal.start_repeated(
+  expect Plan(blank(7, 5), [point(7, 0)]) fails Refusal.start_off_canvas(point(7, 0))
+  expect Plan(blank(7, 5, :oval), [point(0, 0)]) fails Refusal.start_not_open(point(0, 0))
+  expect Plan(blank(7, 5), [point(1, 1), point(2, 2), point(1, 1)]) fails Refusal.start_repeated(
     point(1, 1)
   )
 }
 
 test "a canvas that's all wall is refused" {
-  var canvas = blank()
-  canvas.add_wall(Wall { corners: [point(0, 2), point(6, 2)] }, 5)
+  canvas = walled(blank(7, 5), [(0, 2), (6, 2)], 5)
   expect Plan(canvas, []) fails Refusal.nothing_open
 }
 
 test "every walled-off area without a starting point is reported" {
-  three_rooms = walled([(1, 0), (1, 9), (4, 9), (4, 0)])
+  three_rooms = walled(blank(7, 5), [(1, 0), (1, 9), (4, 9), (4, 0)])
   expect Plan(three_rooms, []) fails Refusal.walled_off(
     [area(0, 0, 5), area(5, 0, 10)],
     point(3, 2),
@@ -45,11 +36,14 @@ test "every walled-off area without a starting point is reported" {
 }
 
 test "a gap of one pixel lets the bloom through, and a thin, slanted wall doesn't" {
-  expect Plan(walled([(1, 0), (1, 3)]), []).starts.size == 1
-  expect Plan(walled([(0, 0), (4, 4)]), []) fails Refusal.walled_off([area(0, 1, 10)], point(3, 2))
+  with_gap = walled(blank(7, 5), [(1, 0), (1, 3)])
+  expect Plan(with_gap, []).starts.size == 1
+
+  slanted = walled(blank(7, 5), [(0, 0), (4, 4)])
+  expect Plan(slanted, []) fails Refusal.walled_off([area(0, 1, 10)], point(3, 2))
 }
 
 test "a wall from top to bottom holds at any slant" {
-  canvas = walled([(each(1..6), 0), (each(1..6), 4)])
+  canvas = walled(blank(7, 5), [(each(1..6), 0), (each(1..6), 4)])
   expect Plan(canvas, [point(0, 0)]) fails Refusal.walled_off([_], none)
 }

@@ -3,6 +3,8 @@ import file_details
 import io
 import server/scenarios { CommandResult, main_host, read_file_bytes }
 import ../color { Color, rgb }
+import ../grid { Dimensions }
+import ../sketches { sketch }
 
 // Stencils
 
@@ -81,6 +83,8 @@ pub fn saved_colors(name: Str, width: Int, height: Int) -> List<Color> {
 // The rows of the print, with # for a color and . for black paper.
 pub fn painted(width: Int, height: Int) -> Text {
   colors = saved_colors("out/bloom.ppm", width, height)
-  marks = colors.map(color => if color == rgb(0, 0, 0) { "." } else { "#" })
-  marks.chunks(width).map(row => row.join("")).join(" ")
+  size = Dimensions { width, height }
+  var is_painted = grid.filled(size, false)
+  size.each_point(at => is_painted.set(at, colors[size.position(at)] != rgb(0, 0, 0)))
+  sketch(is_painted)
 }
