@@ -159,3 +159,10 @@ NOTES.md has the rules that must always hold, and the finer ones that this page 
   may begin with a line about package.stet, which you can ignore.
 - Each named color is looked for among all that are dealt. A thousand of them add about 7 seconds at
   4096x4096.
+- The last `--wall-width` counts for every wall, and `--first-hue` matters only in hue order.
+- A binary stencil whose header ends in CR LF is read one byte off. A plain one that's cut short inside
+  its last number is accepted.
+- A dithered stencil without `--auto-start` can give millions of lines of refusal. With it, millions of
+  tiny areas can take minutes in hue order.
+- A run locks its own folder, so under `flock`, as in `flock out bloom out`, it waits for ever.
+- A folder such as `new/../a` exits with 3 if `new` doesn't exist.
