@@ -14,39 +14,44 @@
 8. After a run that succeeds, whatever was in my folder before, `bloom.ppm` is the finished print, and the map and every stage there show how this very print grew. No run changes or removes a file of my own, be it my stencil or one that a picture's name links to.
 
 ## Other rules that an artist would notice
-- The cube is the smallest that has enough colors, and the seed picks which of them are left out.
-- The caption has "an" before a cube whose side is 8, 11, 18 or 80 to 89, and "a" before the rest.
-- A pixel's neighbors are the eight around it, except that two which touch only at a corner aren't neighbors if both pixels beside that corner are closed. So a wall one pixel thick holds at any slant.
-- A match is the straight-line distance in RGB from the color to the average of the pixel's painted neighbors. That average is first rounded to the nearest color, with halves going up.
-- A tie goes to the earlier pixel in one fixed, scrambled order of positions, which doesn't depend on the seed.
-- Colors that rank the same in the chosen order, such as those of one degree of hue, are dealt as the seed shuffled them. Grays count as red.
-- Starting points are painted first, in the order that they're given. One that's off the canvas, closed or repeated is refused, whatever its color. With none, and no `--auto-start`, the bloom starts at the open pixel nearest the middle one, such as 256,256 at 512x512, and a tie goes to the first in reading order.
-- `--start X,Y=COLOR` doesn't change which colors are dealt. The start gets the nearest of them by straight-line distance in RGB, and a tie goes to the one that would have been dealt earlier. The other colors keep their order, and starts with no color get the first of those, even if they're given earlier.
-- Starts choose their colors in the order given. A later one gets the nearest that's left, even if an earlier one took the very color that it names.
-- A start's color is written as for `--paper`. Any other, or nothing after the `=`, is a bad command line. If the point is badly written too, the message is about the point.
-- Each start that names a color gets a `Started` line with the color that it got, in the order given, after the caption and any `Added` line. A start is never a compromise.
-- The middle of an even side is the pixel just right of or below the true center. So a 14x13 ring starts at 9,4, though 7,3 is nearer the true center.
-- `--auto-start` adds a start to each area that has none of the artist's, even a single pixel. It's the area's own pixel nearest the middle pixel of the smallest upright box that holds the area, with even sides and ties as for the default start. The added starts follow hers, in the reading order of their areas' first pixels.
-- If any starts were added, a line after the caption counts them, lists the first ten and counts the rest.
-- A stencil is a PBM, PGM or PPM (P1 to P6), with header comments and a maximum value from 1 to 65535. Anything after its last pixel is ignored.
-- A stencil's pixel is dark if it's a 1 in a PBM, or if its gray, or 0.299 red + 0.587 green + 0.114 blue, is under half the maximum, without rounding. Dark pixels are open, or light ones with `--invert`, and the rest count as outside the shape. `--invert` without `--stencil` is a bad command line.
-- Without `--size`, the canvas has the stencil's size. With it, each canvas pixel takes the stencil pixel under its center, or on a boundary the one to the right or below. Walls and starts are in canvas pixels.
-- A stencil is refused with 1 if it can't be read, isn't such a picture, is cut short, has a value above its maximum, has no pixels or more than a canvas may, or would be replaced or removed by this run, however its path is written.
-- If a command with a usable stencil leaves no pixel open, whatever closed them, it's refused with 1. The message names the stencil and explains `--invert`, and comes in place of any about a starting point.
-- A stencil is refused with 1 if a symbolic link on the way to it, such as a linked subfolder, is inside the pictures' folder and leads out of it. Its real path works. Whenever access to a stencil is denied, for any cause, the message's last line advises that.
-- A hard link to one of the folder's pictures may be a stencil, since the run leaves it as it was. So may a file that the print, a stage or the map is only a symbolic link to, unless the stencil is itself named by a symbolic link, which might lead through that one.
-- A comment in a stencil counts as one space, together with the CR or LF that ends it. So binary pixels begin right after a comment that touches the header's last number. Plain pixels may have comments between them.
-- A pixel is inside a shape if its center is. The shapes stretch to the canvas's sides, and a ring's hole is two fifths as wide and as high as the ring.
-- Rounding decides whether a pixel whose center is exactly on the rim of a ring's hole is open. A few are closed at some odd sizes, such as eight at 25x25.
+
+### The canvas
+- A canvas has at most 67,108,864 pixels.
+- A pixel is inside a shape if its center is. The shapes stretch to the canvas's sides, and a ring's hole is two fifths as wide and as high as the ring. Rounding decides for a center that's exactly on the hole's rim, and closes a few at some odd sizes, such as eight at 25x25.
 - A wall may run off the canvas. Its ends are round, and one of even width lies half a pixel up and to the left.
-- A canvas is refused if a walled-off area has no starting point, and every such area is reported. The report's last line offers `--auto-start`. A single pixel that's trapped between thin walls is still open, and is reported like any other area.
-- If any pixel is closed, the paper's color isn't dealt. If none is, it may be, and in a stage that pixel then looks empty.
-- A canvas has at most 67,108,864 pixels, and no more of them may be open than there are colors.
-- A compromise is measured when its color is placed, and not against the neighbors that it ends up with. The map's glow is relative to that print's worst one.
+- A pixel's neighbors are the eight around it, except that two which touch only at a corner aren't neighbors if both pixels beside that corner are closed. So a wall one pixel thick holds at any slant. A single pixel that's trapped between thin walls is an area like any other.
+
+### Colors
+- The seed picks which of the cube's colors are left out. Colors that rank the same in the chosen order, such as those of one degree of hue, are dealt as the seed shuffled them. Grays count as red.
+- If no pixel is closed, the paper's color may be dealt, and in a stage that pixel then looks empty.
+- A match is the straight-line distance in RGB from the color to the average of the pixel's painted neighbors. That average is first rounded to the nearest color, with halves going up. A tie goes to the earlier pixel in one fixed, scrambled order of positions, which doesn't depend on the seed.
+- A compromise is measured when its color is placed, and not against the neighbors that it ends up with. A start is never one. The map's glow is relative to that print's worst.
+
+### Starting points
+- Starts are painted in the order given. One that's off the canvas, closed or repeated is refused, whatever its color.
+- With no `--start` and no `--auto-start`, the bloom starts at the open pixel nearest the canvas's middle pixel. An added start goes by the middle pixel of the smallest upright box that holds its area. The added starts are in the reading order of their areas' first pixels.
+- For both, the middle of an even side is the pixel just right of or below the true center, and a tie goes to the first pixel in reading order. So a 14x13 ring starts at 9,4, though 7,3 is nearer the true center.
+- A start's nearest color goes by straight-line distance in RGB, and a tie goes to the one that would have been dealt earlier. An earlier start that names a color may take the very one that a later start names, but one that names none can't.
+- A start's color that `--paper` wouldn't take, or nothing after the `=`, is a bad command line. If the point is badly written too, the message is about the point.
+
+### What's printed
+- The caption has "an" before a cube whose side is 8, 11, 18 or 80 to 89, and "a" before the rest.
+- If any starts were added, the `Added` line follows the caption, and counts those that it doesn't list. Each start that names a color then has a `Started` line, in the order given.
+
+### Stencils
+- A stencil may be P1 to P6, with a maximum value from 1 to 65535. Anything after its last pixel is ignored. It's refused with 1 if it isn't such a picture, is cut short, has a value above its maximum, or has no pixels or more than a canvas may.
+- A comment counts as one space, together with the CR or LF that ends it. So binary pixels begin right after a comment that touches the header's last number. Plain pixels may have comments between them.
+- A pixel is dark if it's a 1 in a PBM, or if its gray, or 0.299 red + 0.587 green + 0.114 blue, is under half the maximum, without rounding. What a stencil closes counts as outside the shape. `--invert` without `--stencil` is a bad command line.
+- A canvas pixel whose center is on a boundary takes the stencil's pixel to the right or below.
+- If a command with a usable stencil leaves no pixel open, whatever closed them, the message names the stencil, and comes in place of any about a starting point.
+- A stencil that the run would replace or remove is refused however its path is written. But a hard link to one of the folder's pictures may be a stencil. So may a file that a picture is only a symbolic link to, unless the stencil is itself named by a symbolic link, which might lead through that one.
+- Whenever a stencil is refused because access to it is denied, for any cause, the message's last line advises its real path.
+
+### The folder
 - A stage is a file directly in the folder, with a name that some run could have written, such as `stage-02-of-12.ppm` but not `stage-2-of-12.ppm` or `stage-9-of-8.ppm`. A subfolder stays whatever its name, and if it has the name of a picture that's to be saved, the run exits with 3.
-- A symbolic link with a stage's name is removed if it leads to a file or to nothing, and what it leads to never is. One that leads to a subfolder stays. One that leads out of the folder, even to come back in, can't be checked, so the run exits with 3 and changes no picture.
-- If `bloom.ppm` is a symbolic link to a file or a missing name, in the folder or below it, the print takes the link's place in one step, as an ordinary file with a new file's permissions. What it led to stays, unless that's a stage or the map. If it leads to a subfolder, a pipe or a write-protected file, through a file as if that were a folder, out of the folder or round in a loop, the run exits with 3 and changes no picture.
-- The earlier map and stages, of any count, are removed before the print is saved, even with `--stages 0`. So a run that stops partway may leave some missing. The new ones get a new file's permissions.
+- The earlier map and stages are removed before the print is saved, even with `--stages 0`. So a run that stops partway may leave some missing. The new ones get a new file's permissions.
 - The print is replaced as a whole. If it, the map or any stage is write-protected, the run exits with 3 and changes no picture. A refused canvas or stencil, or a bad command line, removes nothing.
+- A symbolic link with a stage's name is removed if it leads to a file or to nothing. One that leads to a subfolder stays. One that leads out of the folder, even to come back in, can't be checked, so the run exits with 3 and changes no picture.
+- If `bloom.ppm` is a symbolic link to a file or a missing name, in the folder or below it, the print takes the link's place in one step, with a new file's permissions. What it led to stays, unless that's a stage or the map. If it leads to a subfolder, a pipe or a write-protected file, through a file as if that were a folder, out of the folder or round in a loop, the run exits with 3 and changes no picture.
 - A folder that's written with `/.` at its end, once or more, acts as it does without. A message names it as if it ended in `/`.
 - Runs that share a folder take turns at saving, unless its disk has no locks. The last to save wins.
