@@ -8,10 +8,10 @@ import system { OpenFile }
 import ./artwork { Artwork }
 import ./color { Color }
 import ./compromises
+import ./file_names { PictureFile, is_stage_name, map_name, path_in, print_name, stage_name }
 import ./grid { Grid }
 import ./growth { Placement }
 import ./pictures
-import ./file_names { PictureFile, is_stage_name, map_name, path_in, print_name, stage_name }
 
 // A Path that ends in /. is invalid once a name is joined to it, unless it gets a slash first.
 pub fn path_of(folder: cli.File) -> Path {
