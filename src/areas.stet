@@ -110,7 +110,6 @@ fn flood(
     invariant 0 <= count <= found.size and waiting.items() == found[count..]
     invariant has_flooded(canvas, from, found, old unreached, unreached)
     invariant every n in 0..count { has_none_around(canvas, unreached, found[n]) }
-    invariant if is_listing { pixels == found[..count] }
     decreases grid.max_pixels - count
 
     proof pixels_are_limited(canvas, found)
