@@ -128,8 +128,8 @@ Stet's prover checks that these hold for every command, unless memory or stack r
 - **The pictures are all of one bloom.** A run that succeeds has saved the print, its evenly spaced
   stages and the map as PPMs, and has picked the five worst compromises, or all if there are fewer. The
   proof follows each picture's bytes into the library's call that writes them (src/picture_folder.stet).
-- **Only stages and the map are removed,** and every earlier stage goes before any picture is saved
-  (src/picture_folder.stet).
+- **Every earlier stage is removed before any picture is saved.** The program asks to remove nothing
+  else but the map (src/picture_folder.stet).
 
 ## What's only tested
 The proofs rely on these parts, or leave them out:
@@ -144,7 +144,8 @@ The proofs rely on these parts, or leave them out:
   stops at a write-protected picture, and saves none of its pictures over another.
 - A print is never left beside another's map or stages by a failing disk, a kill, a power cut or a
   second run on a disk that has locks.
-- The program doesn't crash, except that this is proved of finding areas and growing the print.
+- The program doesn't crash. Finding the areas and growing the print are proved not to, but the run as
+  a whole isn't.
 
 `stet prove --thorough` checks the proofs, and `stet test --thorough --scripts` runs the tests. Each
 module's tests are beside it, those of the whole command are in src/end_to_end/, and the scripts in
