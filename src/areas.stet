@@ -56,8 +56,9 @@ pub fn walled_off_areas(canvas: Canvas, starts: [Point]) -> List<Area> {
       }
 
       first = point(x, y)
-      pixel_count = flood(canvas, first, edit unreached).pixel_count
-      if pixel_count > 0 { areas.push(Area { first, pixel_count }) }
+      if unreached.get(first) {
+        areas.push(Area { first, pixel_count: flood(canvas, first, edit unreached).pixel_count })
+      }
     }
   }
 

@@ -51,6 +51,8 @@ pub fn added_starts(canvas: Canvas, chosen: [Point]) -> List<Point> {
   claim never panics
   claim terminates
 
+  if canvas.is_all_closed() { return [] }  // This is much quicker than searching it for areas.
+
   areas = walled_off_areas(canvas, chosen)
   var unlisted = copy canvas.open, added = List<Point>()
   for done, area in areas {

@@ -116,7 +116,7 @@ pub fn Canvas.is_all_closed(self) -> Bool {
     every at: Point { not @is_open(at) }
   }
 
-  not @open.cells.has(true)
+  @open_count() == 0
 }
 
 pub fn Canvas.does_paper_show(self) -> Bool {
